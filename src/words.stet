@@ -1,0 +1,34 @@
+// Reads the teacher's list of words.
+import unicode
+
+// `label` is what the sheet's list shows, and `letters` is what goes in the squares.
+pub data Word { label: Text, letters: List<Char> } where letters.size > 0
+
+pub data NotAWord { line_number: Int, entry: Text }
+
+// Returns none unless the entry is made of letters, perhaps with spaces, hyphens or apostrophes.
+pub fn Word.parse(entry: Str) -> Word? {
+  label = unicode.nfc(unicode.upper(unicode.words(entry).join(" ")))
+  letters = label.char_list().filter(c => c is not ' ' | '-' | '\'' | '’')
+  if letters.is_empty() or not letters.all(c => unicode.is_letter(c)) { return none }
+  Word { label, letters }
+}
+
+// Reads words that are parted by commas or line breaks, and skips lines that begin with #. Of two
+// entries with the same letters, it keeps the first.
+pub fn parse_list(text: Str) -> List<Word> {
+  var words = List<Word>(), seen = Set<List<Char>>()
+  for index, line in text.lines() {
+    if line.trim().starts_with("#") { continue }
+    for part in line.split(',') {
+      entry = unicode.trim(part)
+      if entry.is_empty() { continue }
+      word = Word.parse(entry) else fail NotAWord { line_number: index + 1, entry }
+      if seen.has(word.letters) { continue }
+      seen.add(word.letters)
+      words.push(word)
+    }
+  }
+
+  words
+}

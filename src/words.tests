@@ -1,0 +1,24 @@
+fn labels(text: Str) -> List<Text> { parse_list(text).map(word => word.label) }
+
+test "words are parted by commas or lines, and comments and blanks are skipped" {
+  expect labels("# Week 3\nant, bee,\r\n\n  Moth  \n") == ["ANT", "BEE", "MOTH"]
+  expect labels("").is_empty()
+}
+
+test "spaces, hyphens and apostrophes are listed but take no square" {
+  expect Word.parse("cat's  T-rex")
+    == Word { label: "CAT'S T-REX", letters: "CATSTREX".char_list() }
+}
+
+test "a word that's given twice is kept once" {
+  expect labels("ladybug\nLady Bug\nLADY-BUG") == ["LADYBUG"]
+}
+
+test "an accented letter takes one square, however it was typed" {
+  expect Word.parse(each("araña", "aran\u{303}a"))?.letters == "ARAÑA".char_list()
+}
+
+test "anything but letters is refused, with its line" {
+  entry = each("r2d2", "<b>", "--", "a\u{0}b", "🐛")
+  expect parse_list("ant\n{entry}") fails NotAWord { line_number: 2, .. }
+}
