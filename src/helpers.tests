@@ -1,0 +1,27 @@
+// Short ways to write test data.
+import ./effort { Effort }
+import ./squares { Square }
+import ./trails { Grid, Trail }
+import ./words { Word }
+
+pub fn word(text: Str) -> Word { Word.parse(text) else panic("not a word") }
+
+pub fn plenty() -> Effort { Effort { steps_left: 1_000_000_000 } }
+
+// Spaces part the rows, and a period is a hole.
+pub fn grid_of(rows: Str) -> Grid {
+  var grid = Map<Square, Char>()
+  for row, line in rows.split(' ').list() {
+    for column, letter in line.char_list() {
+      if letter != '.' { grid[Square { row, column }] = letter }
+    }
+  }
+
+  grid
+}
+
+// Each square is two digits, its row and its column, as in `trail("ant", "00 01 11")`.
+pub fn trail(text: Str, places: Str) -> Trail {
+  path = places.words().map(place => Square { row: place[0] - '0', column: place[1] - '0' })
+  Trail { word: word(text), path }
+}
