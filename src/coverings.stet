@@ -12,14 +12,14 @@ pub spec fn are_apart(trails: [Trail]) -> Bool {
 }
 
 // Each open square is under a trail of the covering that's also one of the candidates.
-spec fn fills(covering: [Trail], open: [Square], candidates: [Trail]) -> Bool {
+pub spec fn fills(covering: [Trail], open: [Square], candidates: [Trail]) -> Bool {
   every square in open {
     any trail in covering { trail.path.has(square) and candidates.has(trail) }
   }
 }
 
 // Wherever the covering lies on an open square, it's the same as the answer.
-spec fn agrees(covering: [Trail], open: [Square], answer: Set<Trail>) -> Bool {
+pub spec fn agrees(covering: [Trail], open: [Square], answer: Set<Trail>) -> Bool {
   every trail in covering {
     every square in open {
       if trail.path.has(square) { answer.has(trail) }

@@ -1,0 +1,38 @@
+// A slow solver that's written from the spec's words, and calls none of the program's functions.
+import ./squares { Square }
+
+fn touches(a: Square, b: Square) -> Bool {
+  (a.row == b.row and (a.column - b.column).abs() == 1)
+    or (a.column == b.column and (a.row - b.row).abs() == 1)
+}
+
+fn readings(grid: Map<Square, Char>, word: [Char], so_far: [Square]) -> List<List<Square>> {
+  if so_far.size == word.size {
+    (head, tail) = (so_far[0], so_far[so_far.size - 1])
+    is_repeat = word.reversed() == word and (tail.row, tail.column) < (head.row, head.column)
+    return if is_repeat { [] } else { [copy so_far] }
+  }
+
+  var found = List<List<Square>>()
+  for square, letter in grid {
+    if letter != word[so_far.size] or so_far.has(square) { continue }
+    if so_far.last() is some(last) and not touches(last, square) { continue }
+    found.append(readings(grid, word, so_far + [square]))
+  }
+
+  found
+}
+
+fn ways_to_cover(left: [Square], paths: [List<Square>]) -> Int {
+  first = left.first() else return 1
+  paths
+    .filter(path => path.has(first) and path.all(square => left.has(square)))
+    .sum(path => ways_to_cover(left.filter(square => not path.has(square)), paths))
+}
+
+pub data Solved { trail_count: Int, covering_count: Int }
+
+pub fn solve(grid: Map<Square, Char>, words: [List<Char>]) -> Solved {
+  paths = words.flat_map(word => readings(grid, word, []))
+  Solved { trail_count: paths.size, covering_count: ways_to_cover(grid.keys(), paths) }
+}
