@@ -1,0 +1,34 @@
+    /
+ ######
+########
+########
+########
+########
+ ######
+ ##  ##
+
+      /
+ ### /###
+##########
+##########
+##########
+##########
+##########
+##########
+ ########
+  ######
+  ##  ##
+
+       /
+  ### /###
+ ##########
+############
+############
+############
+############
+############
+############
+ ##########
+ ##########
+  ########
+   ##  ##
