@@ -1,0 +1,69 @@
+// Picks words whose lengths fill a shape.
+import ./words { Word }
+
+// Says whether some of the words have exactly this many letters between them.
+pub fn can_fill(words: [Word], square_count: Size) -> Bool {
+  var reached = List.filled_by(square_count + 1, total => total == 0)
+  for word in words {
+    if reached[square_count] { break }
+    for total in reverse word.letters.size..square_count + 1 {
+      if reached[total - word.letters.size] { reached[total] = true }
+    }
+  }
+
+  reached[square_count]
+}
+
+// Favors the earlier words, so shuffle them first. Where words clash, it may miss a choice that
+// another order would find. With `allows_nesting`, one word may hold another, as PLANT holds ANT.
+pub fn pick(words: [Word], square_count: Size, allows_nesting: Bool) -> List<Word>? {
+  claim if result is some(picked) {
+    picked.sum(word => word.letters.size) == square_count
+      and every word in picked { words.has(word) }
+  }
+
+  // choices[total] is the first choice that was found with that many letters.
+  var choices = List<List<Word>?>()
+  choices.push([])
+  choices.grow_by(square_count, none)
+  for word in words {
+    invariant choices.size == square_count + 1 and are_choices(words, choices)
+
+    if choices[square_count] is not none { break }
+    for total in reverse word.letters.size..square_count + 1 {
+      invariant choices.size == square_count + 1 and are_choices(words, choices)
+
+      if choices[total] is not none { continue }
+      others = choices[total - word.letters.size] else continue
+      if others.any(other => clash(word, other, allows_nesting)) { continue }
+      choices[total] = others + [word]
+    }
+  }
+
+  choices[square_count]
+}
+
+spec fn are_choices(words: [Word], choices: [List<Word>?]) -> Bool {
+  every total, choice in choices {
+    if choice is some(picked) {
+      picked.sum(word => word.letters.size) == total and every word in picked { words.has(word) }
+    }
+  }
+}
+
+// No route can part such words. WOLF and FLOW can always trade places, and ANT is a false trail
+// wherever PLANT goes.
+fn clash(a: Word, b: Word, allows_nesting: Bool) -> Bool {
+  if allows_nesting and a.letters.size != b.letters.size { return false }
+  holds(a.letters, b.letters) or holds(b.letters, a.letters)
+}
+
+fn holds(outer: [Char], inner: [Char]) -> Bool {
+  backward = inner.reversed()
+  for end in inner.size..=outer.size {
+    part = outer[end - inner.size..end]
+    if part == inner or part == backward { return true }
+  }
+
+  false
+}
