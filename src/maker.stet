@@ -1,0 +1,89 @@
+// Makes a puzzle: picks words, winds them, and reroutes them until the grid is fair.
+import random { Rng }
+import ./effort { Effort, OutOfEffort }
+import ./picking { can_fill, pick }
+import ./puzzles { Level, Puzzle, examine }
+import ./squares { Square }
+import ./trails { Trail }
+import ./winding { wind }
+import ./words { Word }
+
+const attempts = 60
+
+pub type Refusal = too_few_letters | no_exact_fit | words_clash | no_layout
+
+pub fn make(words: [Word], squares: [Square], level: Level, seed: Int) -> Puzzle {
+  require squares.size > 0
+
+  if words.sum(word => word.letters.size) < squares.size { fail Refusal.too_few_letters }
+  if not can_fill(words, squares.size) { fail Refusal.no_exact_fit }
+  var rng = random.new(seed), shuffled = copy words, refusal = Refusal.words_clash
+  for number in 0..attempts {
+    // Nested words make good decoys, but some lists work only without them, as of SUN, FLOWER and
+    // SUNFLOWER. So every other attempt leaves them out.
+    allows_nesting = level is not :easy and number % 2 == 0
+    rng.shuffle(edit shuffled)
+    picked = pick(shuffled, squares.size, allows_nesting) else continue
+    refusal = :no_layout
+    var attempt = Attempt {
+      squares,
+      level,
+      must_bend: number < attempts / 2,  // Straight words are a last resort, for a narrow shape.
+      rng: random.stream(seed, number),
+      effort: effort_for(squares.size),
+    }
+
+    found = attempt.run(picked) catch OutOfEffort {} { none }
+    if found is some(puzzle) { return puzzle }
+  }
+
+  fail refusal
+}
+
+// Both the number of reroutes and the cost of judging each one grow with the shape.
+fn effort_for(square_count: Int) -> Effort {
+  Effort { steps_left: 2_000_000 + 200 * square_count * square_count }
+}
+
+// One try with one choice of words.
+type Attempt { squares: [Square], level: Level, must_bend: Bool, rng: Rng, effort: Effort }
+
+fn Attempt.run(edit self, words: [Word]) -> Puzzle? {
+  var answer = try wind(@squares, words, @must_bend, edit @rng, edit @effort)
+  var proposal = copy answer, flaws = List<Trail>()
+  loop {
+    match examine(@squares, proposal, @level, edit @effort) {
+      :sound(puzzle) => return puzzle
+      :flawed(found) => if flaws.is_empty() or @accepts(found.size - flaws.size) {
+        answer = proposal
+        flaws = found
+      }
+    }
+
+    proposal = @rerouted(answer, flaws[@rng.below(flaws.size)])
+  }
+}
+
+// A reroute that makes things worse is sometimes kept, or rhyming words get stuck with a flaw or
+// two.
+fn Attempt.accepts(edit self, added_flaws: Int) -> Bool {
+  added_flaws <= 0 or @rng.chance(0.1.powi(added_flaws))
+}
+
+// Lifts a word that the trail crosses, with a few that are near it, and winds them afresh. If they
+// won't go back another way, they stay as they were.
+fn Attempt.rerouted(edit self, answer: [Trail], trail: Trail) -> List<Trail> {
+  var spot = trail.path[@rng.below(trail.path.size)], spots: List<Square> = [spot]
+  for _ in 0..@rng.between(2, 10) {
+    next = spot.neighbors()[@rng.below(4)]
+    if @squares.has(next) { spot = next }
+    spots.push(spot)
+  }
+
+  lifted = answer.filter(laid => crosses(laid, spots))
+  region = lifted.flat_map(laid => laid.path)
+  rewound = wind(region, lifted.map(laid => laid.word), @must_bend, edit @rng, edit @effort)
+  answer.filter(laid => not crosses(laid, spots)) + (rewound else lifted)
+}
+
+fn crosses(trail: Trail, spots: [Square]) -> Bool { spots.any(spot => trail.path.has(spot)) }

@@ -1,0 +1,50 @@
+import ./helpers { grid_of }
+import ./model
+import ./shapes { Picture, Scale }
+import ./words { parse_list }
+
+const garden: Str = embed "../examples/garden.txt"
+
+fn expect_fair(list: Str, squares: [Square], level: Level, seed: Int = 1) -> Puzzle {
+  given = parse_list(list)
+  puzzle = make(given, squares, level, seed)
+  solved = model.solve(puzzle.grid, puzzle.words.map(word => word.letters))
+  expect solved.covering_count == 1
+  expect level is not :easy or solved.trail_count == puzzle.words.size
+  expect puzzle.grid.keys() == squares and puzzle.words.all(word => given.has(word))
+  puzzle
+}
+
+test "every picture makes a fair puzzle, at every size and level" {
+  set_time_limit(120s)
+  _ = expect_fair(garden, each(Picture.all).shape(each(Scale.all)).squares, each(Level.all))
+}
+
+test "rhyming words, which are full of false trails, are rerouted until they're fair" {
+  rhymes = "cat,hat,bat,mat,rat,sat,can,man,pan,ran,tan,cap,map,tap,ham,ram"
+  _ = expect_fair(rhymes, Picture.leaf.shape(:small).squares, each(Level.all), each(1..4))
+}
+
+test "a list of compounds and their parts makes a fair puzzle" {
+  compounds = "sun,flower,sunflower,rain,bow,rainbow,butter,fly,butterfly,lady,bug,ladybug,"
+    + "earth,worm,earthworm,bee,hive,beehive"
+  _ = expect_fair(compounds, Picture.apple.shape(:small).squares, each(Level.all))
+}
+
+test "a narrow shape gets straight words" {
+  _ = expect_fair("ant, moth", grid_of("#######").keys(), each(Level.all))
+}
+
+test "a seed always makes the same puzzle, and another seed makes another" {
+  (given, leaf) = (parse_list(garden), Picture.leaf.shape(:small).squares)
+  expect make(given, leaf, :easy, 1).answer == make(given, leaf, :easy, 1).answer
+  expect make(given, leaf, :easy, 1).answer != make(given, leaf, :easy, 2).answer
+}
+
+test "each refusal has its reason" {
+  box = grid_of("#### ####").keys()
+  expect make(parse_list("ant, moth"), box, :easy, 1) fails :too_few_letters
+  expect make(parse_list("ant, bee, fly"), box, :easy, 1) fails :no_exact_fit
+  expect make(parse_list("ant, plant"), box, :easy, 1) fails :words_clash
+  expect make(parse_list("aaa, aaaaa"), box, :medium, 1) fails :no_layout
+}
