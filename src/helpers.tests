@@ -1,8 +1,11 @@
 // Short ways to write test data.
 import ./effort { Effort }
+import ./maker { make }
+import ./puzzles { Level, Puzzle }
+import ./shapes { Picture, Shape }
 import ./squares { Square }
 import ./trails { Grid, Trail }
-import ./words { Word }
+import ./words { Word, parse_list }
 
 pub fn word(text: Str) -> Word { Word.parse(text) else panic("not a word") }
 
@@ -24,4 +27,11 @@ pub fn grid_of(rows: Str) -> Grid {
 pub fn trail(text: Str, places: Str) -> Trail {
   path = places.words().map(place => Square { row: place[0] - '0', column: place[1] - '0' })
   Trail { word: word(text), path }
+}
+
+pub const garden: Str = embed "../examples/garden.txt"
+
+pub fn sample(level: Level, seed: Int = 1) -> (Puzzle, Shape) {
+  shape = Picture.leaf.shape(:medium)
+  (make(parse_list(garden), shape.squares, level, seed), shape)
 }

@@ -1,9 +1,7 @@
-import ./helpers { grid_of }
+import ./helpers { garden, grid_of }
 import ./model
 import ./shapes { Picture, Scale }
 import ./words { parse_list }
-
-const garden: Str = embed "../examples/garden.txt"
 
 fn expect_fair(list: Str, squares: [Square], level: Level, seed: Int = 1) -> Puzzle {
   given = parse_list(list)
