@@ -1,7 +1,7 @@
 // Makes a puzzle: picks words, winds them, and reroutes them until the grid is fair.
 import random { Rng }
 import ./effort { Effort, OutOfEffort }
-import ./picking { can_fill, pick }
+import ./picking { can_fill, first_clash, pick }
 import ./puzzles { Level, Puzzle, examine }
 import ./squares { Square }
 import ./trails { Trail }
@@ -10,21 +10,25 @@ import ./words { Word }
 
 const attempts = 60
 
-pub type Refusal = too_few_letters | no_exact_fit | words_clash | no_layout
+pub type Refusal =
+  | too_few_letters
+  | no_exact_fit
+  | words_clash(outer: Text, inner: Text)
+  | no_layout
 
 pub fn make(words: [Word], squares: [Square], level: Level, seed: Int) -> Puzzle {
   require squares.size > 0
 
   if words.sum(word => word.letters.size) < squares.size { fail Refusal.too_few_letters }
   if not can_fill(words, squares.size) { fail Refusal.no_exact_fit }
-  var rng = random.new(seed), shuffled = copy words, refusal = Refusal.words_clash
+  var rng = random.new(seed), shuffled = copy words, has_picked = false
   for number in 0..attempts {
     // Nested words make good decoys, but some lists work only without them, as of SUN, FLOWER and
     // SUNFLOWER. So every other attempt leaves them out.
     allows_nesting = level is not :easy and number % 2 == 0
     rng.shuffle(edit shuffled)
     picked = pick(shuffled, squares.size, allows_nesting) else continue
-    refusal = :no_layout
+    has_picked = true
     var attempt = Attempt {
       squares,
       level,
@@ -37,7 +41,9 @@ pub fn make(words: [Word], squares: [Square], level: Level, seed: Int) -> Puzzle
     if found is some(puzzle) { return puzzle }
   }
 
-  fail refusal
+  if has_picked { fail Refusal.no_layout }
+  (outer, inner) = first_clash(words, level is not :easy) else panic("only a clash stops a pick")
+  fail Refusal.words_clash(outer.label, inner.label)
 }
 
 // Both the number of reroutes and the cost of judging each one grow with the shape.

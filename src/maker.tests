@@ -43,6 +43,7 @@ test "each refusal has its reason" {
   box = grid_of("#### ####").keys()
   expect make(parse_list("ant, moth"), box, :easy, 1) fails :too_few_letters
   expect make(parse_list("ant, bee, fly"), box, :easy, 1) fails :no_exact_fit
-  expect make(parse_list("ant, plant"), box, :easy, 1) fails :words_clash
+  expect make(parse_list("ant, plant"), box, :easy, 1) fails :words_clash("PLANT", "ANT")
+  expect make(parse_list("low, wolf, flow"), box, :hard, 1) fails :words_clash("WOLF", "FLOW")
   expect make(parse_list("aaa, aaaaa"), box, :medium, 1) fails :no_layout
 }

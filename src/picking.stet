@@ -51,6 +51,16 @@ spec fn are_choices(words: [Word], choices: [List<Word>?]) -> Bool {
   }
 }
 
+// Returns two words that can't share a sheet, of which the first holds the second.
+pub fn first_clash(words: [Word], allows_nesting: Bool) -> (Word, Word)? {
+  for at, word in words {
+    other = words[..at].first_where(earlier => clash(word, earlier, allows_nesting)) else continue
+    return if word.letters.size > other.letters.size { (word, other) } else { (other, word) }
+  }
+
+  none
+}
+
 // No route can part such words. WOLF and FLOW can always trade places, and ANT is a false trail
 // wherever PLANT goes.
 fn clash(a: Word, b: Word, allows_nesting: Bool) -> Bool {
