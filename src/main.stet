@@ -2,6 +2,7 @@
 import cli
 import io
 import system
+import ./key
 import ./maker { Refusal }
 import ./puzzles { Level, Puzzle }
 import ./shapes { Picture, Scale, Shape }
@@ -78,20 +79,24 @@ fn explain(refusal: Refusal, letter_count: Int, square_count: Int) -> Text {
   "can't fill {square_count.with_noun("square", "squares")}: {reason}"
 }
 
+// The old key goes first and the new one comes last, so a key is never left beside another puzzle.
+fn save(folder: Path, puzzle_svg: Str, key_svg: Str) {
+  io.make_folders(folder)
+  _lock = io.lock("{folder}/")
+  io.remove("{folder}/key.svg")
+  io.save("{folder}/puzzle.svg", puzzle_svg)
+  io.save("{folder}/key.svg", key_svg)
+}
+
 fn run(options: Options) {
   list = read_words(options.words.path())
   seed = options.seed else Random.below(1_000_000)
   (puzzle, shape) = fill_first(shapes_for(options), list, options.level, seed)
   footer = "{puzzle.words.size.with_noun("word", "words")} in {shape.squares.size.with_noun("square", "squares")}, {options.level.name}, seed {seed}"
-  folder = options.out.path()
-  {
-    io.make_folders(folder)
-    io.save("{folder}/puzzle.svg", sheet.draw(puzzle, shape, options.title, footer))
-  } catch e {
-    fail Failure.not_saved("{e}")
-  }
-
-  Console.print("Saved puzzle.svg: {footer}")
+  puzzle_svg = sheet.draw(puzzle, shape, options.title, footer)
+  key_svg = key.draw(puzzle, shape, options.title, footer)
+  save(options.out.path(), puzzle_svg, key_svg) catch e { fail Failure.not_saved("{e}") }
+  Console.print("Saved puzzle.svg and key.svg: {footer}")
 }
 
 fn report_error(exit_code: u8, message: Str) -> u8 {

@@ -1,6 +1,8 @@
 // These tests run the real main on a simulated machine.
-import server/scenarios { CommandResult, read_file, run_command, write_file }
+import server/scenarios { CommandResult, check_concurrent, read_file, run_command, write_file }
 import ./helpers { garden }
+import ./model
+import ./squares { Square }
 
 fn with_tool(scene: fn()) {
   scenarios.run(main, autostart: false, files: [("garden", garden)], scene)
@@ -45,5 +47,66 @@ test "a run that can't make a sheet says why, and saves nothing" with scenarios 
     expect run_command("garden -o out --shape blob").exit_code == 2
     expect run_command("garden -o garden").exit_code == 3
     expect read_file("out/puzzle.svg") is none and read_file("garden") == garden
+  })
+}
+
+fn between(text: Str, opening: Str, closing: Str) -> Text {
+  (text.cut_text(opening).1 else panic("it's missing")).cut_text(closing).0
+}
+
+fn drawn_letters(svg: Str) -> List<(Square, Char)> {
+  svg.split_text(`class="square"`).list()[1..].map(part => {
+    place = between(part, "translate(", ")").split(',').filter_map(number => number.to_int())
+    letter = between(between(part, "<text", "/text>"), ">", "<").char_list()[0]
+    (Square { row: place[1] / 100, column: place[0] / 100 }, letter)
+  })
+}
+
+test "the printed puzzle has one answer, which the key and the heads show" with scenarios {
+  level = each(Level.all)
+  with_tool(() => {
+    expect run_command("garden -o out --seed 7 --level {level.name}").exit_code == 0
+    puzzle_svg = read_file("out/puzzle.svg") else panic("no puzzle")
+    key_svg = read_file("out/key.svg") else panic("no key")
+    grid = Map.of_pairs(drawn_letters(puzzle_svg))
+    listed = puzzle_svg.split_text(`class="word"`)
+      .list()[1..]
+      .map(part => between(part, ">", "<").char_list())
+    solved = model.solve(grid, listed)
+    expect solved.covering_count == 1
+    expect level is not :easy or solved.trail_count == listed.size
+
+    bodies = key_svg.split_text(`class="caterpillar"`).list()[1..].map(part => drawn_letters(part))
+    expect bodies.map(body => body.map(segment => segment.1)).sorted() == listed
+    expect bodies.sum(body => body.size) == 120 and Map.of_pairs(drawn_letters(key_svg)) == grid
+    for body in bodies {
+      for at in 1..body.size { expect body[at].0.neighbors().has(body[at - 1].0) }
+    }
+
+    for at, part in puzzle_svg.split_text(`class="square"`).list()[1..] {
+      if part.contains(`class="head"`) { expect bodies.any(body => body[0].0 == grid.keys()[at]) }
+    }
+  })
+}
+
+test "two runs into one folder leave a matching pair" with scenarios {
+  with_tool(
+    () => check_concurrent(
+      "garden -o out --size small --seed 1",
+      "garden -o out --size small --seed 2",
+    )
+  )
+}
+
+test "whatever fails, a key is never left beside another puzzle" with scenarios {
+  with_tool(() => {
+    for run in ["old --seed 1", "out --seed 1", "new --seed 2"] {
+      expect run_command("garden --size small -o {run}").exit_code == 0
+    }
+
+    simulate(() => { _ = run_command("garden --size small -o out --seed 2") })
+    expect read_file("out/key.svg") is none or ["old", "new"].any(folder => {
+      ["puzzle.svg", "key.svg"].all(name => read_file("out/{name}") == read_file("{folder}/{name}"))
+    })
   })
 }
