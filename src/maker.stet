@@ -9,6 +9,7 @@ import ./winding { wind }
 import ./words { Word }
 
 const attempts = 60
+const decoy_tries_per_word = 100
 
 pub type Refusal =
   | too_few_letters
@@ -38,7 +39,9 @@ pub fn make(words: [Word], squares: [Square], level: Level, seed: Int) -> Puzzle
     }
 
     found = attempt.run(picked) catch OutOfEffort {} { none }
-    if found is some(puzzle) { return puzzle }
+    if found is some(puzzle) {
+      return if level is :hard { attempt.with_decoys(puzzle) } else { puzzle }
+    }
   }
 
   if has_picked { fail Refusal.no_layout }
@@ -74,6 +77,24 @@ fn Attempt.run(edit self, words: [Word]) -> Puzzle? {
 // two.
 fn Attempt.accepts(edit self, added_flaws: Int) -> Bool {
   added_flaws <= 0 or @rng.chance(0.1.powi(added_flaws))
+}
+
+// Reroutes a fair puzzle toward one false trail for each word, keeping only the fair results.
+fn Attempt.with_decoys(edit self, take puzzle: Puzzle) -> Puzzle {
+  var best = puzzle
+  for _ in 0..decoy_tries_per_word * best.answer.size {
+    if best.false_trail_count >= best.answer.size { break }
+    verdict = {
+      proposal = @rerouted(best.answer, best.answer[@rng.below(best.answer.size)])
+      examine(@squares, proposal, @level, edit @effort)
+    } catch OutOfEffort {} {
+      break
+    }
+
+    if verdict is :sound(next) and next.false_trail_count >= best.false_trail_count { best = next }
+  }
+
+  best
 }
 
 // Lifts a word that the trail crosses, with a few that are near it, and winds them afresh. If they

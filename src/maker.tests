@@ -47,3 +47,9 @@ test "each refusal has its reason" {
   expect make(parse_list("low, wolf, flow"), box, :hard, 1) fails :words_clash("WOLF", "FLOW")
   expect make(parse_list("aaa, aaaaa"), box, :medium, 1) fails :no_layout
 }
+
+test "a hard sheet has a false trail for at least every other word" {
+  puzzle = expect_fair(garden, Picture.leaf.shape(:medium).squares, :hard, each(1..6))
+  solved = model.solve(puzzle.grid, puzzle.words.map(word => word.letters))
+  expect solved.trail_count - puzzle.words.size >= puzzle.words.size / 2
+}

@@ -13,6 +13,7 @@ pub type Puzzle {
   pub readonly grid: Grid,
   pub readonly words: List<Word>,
   pub readonly answer: List<Trail>,
+  pub readonly false_trail_count: Size,
 }
   // Every square belongs to exactly one word.
   claim is_covering(@grid, @words, @answer)
@@ -96,7 +97,7 @@ pub fn examine(squares: [Square], answer: [Trail], level: Level, edit effort: Ef
     }
   }
 
-  :sound(Puzzle { level, grid, words, answer })
+  :sound(Puzzle { level, grid, words, answer, false_trail_count: false_trails.size })
 }
 
 fn lettered(squares: [Square], answer: [Trail]) -> Grid {
