@@ -13,12 +13,15 @@ import ./words { Word, parse_list }
 data Options {
   words: cli.FileOrDash,  // a file of words, parted by commas or lines, or - for standard input
   out: cli.File,          // the folder to save the sheets in
-  shape: Picture = :leaf,
-  size: Scale?,  // 48, 84 or 120 squares (default: the largest that the words fill)
+  shape: Picture?,        // (default: leaf)
+  size: Scale?,           // 48, 84 or 120 squares (default: the largest that the words fill)
+  drawing: cli.File?,     // a shape of your own, as text with a # for each square
   level: Level = :easy,
   title: Text = "Caterpillars Made of Words",
   seed: Int?,  // make the sheet that has this seed at its foot again (default: a new one)
 }
+  where drawing is none or (shape is none and size is none),
+    "--drawing can't go with --shape or --size"
 
 Options is cli.Cli {
   words as "WORDS",
@@ -46,10 +49,23 @@ fn read_words(path: Path?) -> List<Word> {
   }
 }
 
+fn read_drawing(path: Path) -> Shape {
+  text = read_text(path, "drawing")
+  Shape.parse(text) catch e {
+    fail Failure.bad_input(match e {
+      :no_squares => "the drawing has no squares. Write a # for each"
+      :unknown_mark(line_number) =>
+        "line {line_number} of the drawing: write # for a square, and a period or a space for a gap"
+    })
+  }
+}
+
 // Returns the shapes to try, best first.
 fn shapes_for(options: Options) -> List<Shape> {
-  if options.size is some(scale) { return [options.shape.shape(scale)] }
-  Scale.all.reversed().map(scale => options.shape.shape(scale))
+  if options.drawing is some(file) { return [read_drawing(file.path())] }
+  picture = options.shape else Picture.leaf
+  if options.size is some(scale) { return [picture.shape(scale)] }
+  Scale.all.reversed().map(scale => picture.shape(scale))
 }
 
 fn fill_first(choices: [Shape], list: [Word], level: Level, seed: Int) -> (Puzzle, Shape) {

@@ -50,6 +50,21 @@ test "a run that can't make a sheet says why, and saves nothing" with scenarios 
   })
 }
 
+test "a teacher can draw a shape" with scenarios {
+  with_tool(() => {
+    write_file("ring", "####\n#..#\n####\n")
+    expect run_command("garden -o out --drawing ring").stdout.contains("in 10 squares")
+    expect run_command("garden -o out --drawing ring --size small").exit_code == 2
+    expect run_command("garden -o out --drawing garden") == refusal(
+      2,
+      "line 1 of the drawing: write # for a square, and a period or a space for a gap",
+    )
+    write_file("blank", "...")
+    expect run_command("garden -o out --drawing blank")
+      == refusal(2, "the drawing has no squares. Write a # for each")
+  })
+}
+
 fn between(text: Str, opening: Str, closing: Str) -> Text {
   (text.cut_text(opening).1 else panic("it's missing")).cut_text(closing).0
 }
