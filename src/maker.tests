@@ -53,3 +53,12 @@ test "a hard sheet has a false trail for at least every other word" {
   solved = model.solve(puzzle.grid, puzzle.words.map(word => word.letters))
   expect solved.trail_count - puzzle.words.size >= puzzle.words.size / 2
 }
+
+test "each large picture can be filled by words of one length, or by very long ones" {
+  fours = "frog,toad,newt,fish,crab,wolf,bear,deer,duck,swan,goat,lamb,mole,moth,wasp,worm,"
+    + "slug,seal,lion,lynx,hare,hawk,dove,crow,wren,gull,pony,mule,calf,foal,kiwi,puma"
+  dinosaurs = "tyrannosaurus,triceratops,stegosaurus,velociraptor,brachiosaurus,diplodocus,"
+    + "ankylosaurus,pterodactyl,iguanodon,allosaurus,spinosaurus,pachycephalosaurus,"
+    + "parasaurolophus,apatosaurus"
+  _ = expect_fair(each(fours, dinosaurs), each(Picture.all).shape(:large).squares, :easy)
+}

@@ -17,12 +17,12 @@
  ############
  ###      ###
 
- ###        ###
+####        ####
 ##### \  / #####
 ###### \/ ######
 ################
  ##############
-  ############
+   ##########
     ########
   ############
  ##############
