@@ -2,7 +2,7 @@
 import random { Rng }
 import ./effort { Effort, OutOfEffort }
 import ./picking { can_fill, first_clash, pick }
-import ./puzzles { Level, Puzzle, examine }
+import ./puzzles { Level, Puzzle, Verdict, examine }
 import ./squares { Square }
 import ./trails { Trail }
 import ./winding { wind }
@@ -61,7 +61,7 @@ fn Attempt.run(edit self, words: [Word]) -> Puzzle? {
   var answer = try wind(@squares, words, @must_bend, edit @rng, edit @effort)
   var proposal = copy answer, flaws = List<Trail>()
   loop {
-    match examine(@squares, proposal, @level, edit @effort) {
+    match @judge(proposal) {
       :sound(puzzle) => return puzzle
       :flawed(found) => if flaws.is_empty() or @accepts(found.size - flaws.size) {
         answer = proposal
@@ -71,6 +71,16 @@ fn Attempt.run(edit self, words: [Word]) -> Puzzle? {
 
     proposal = @rerouted(answer, flaws[@rng.below(flaws.size)])
   }
+}
+
+// The trails of one grid are all in memory at once, and a word such as AAAA… has billions. So no
+// one grid gets all of the attempt's effort.
+fn Attempt.judge(edit self, answer: [Trail]) -> Verdict {
+  allowed = 500_000 + 2 * @squares.size * @squares.size
+  var share = Effort { steps_left: allowed }
+  verdict = examine(@squares, answer, @level, edit share)
+  @effort.spend(allowed - share.steps_left)
+  verdict
 }
 
 // A reroute that makes things worse is sometimes kept, or rhyming words get stuck with a flaw or
@@ -86,7 +96,7 @@ fn Attempt.with_decoys(edit self, take puzzle: Puzzle) -> Puzzle {
     if best.false_trail_count >= best.answer.size { break }
     verdict = {
       proposal = @rerouted(best.answer, best.answer[@rng.below(best.answer.size)])
-      examine(@squares, proposal, @level, edit @effort)
+      @judge(proposal)
     } catch OutOfEffort {} {
       break
     }

@@ -30,3 +30,24 @@ expect_text err 'no such file or folder'
 
 expect_exit 0 "$PROGRAM" --help
 expect_text out usage
+
+# A poster of 900 squares, from a list of 100,000 made-up words.
+awk 'BEGIN { for (row = 0; row < 30; row++) print "##############################" }' > poster
+awk 'BEGIN {
+  state = 1
+  for (count = 0; count < 100000; count++) {
+    word = ""
+    while (length(word) < 4 + count % 7) {
+      state = state * 48271 % 2147483647
+      word = word substr("eeettaaooiinnsshrdlcumwfgypb", state % 28 + 1, 1)
+    }
+    print word
+  }
+}' > many
+expect_exit 0 "$PROGRAM" many --out big --drawing poster --level hard --seed 1
+expect_text out 'in 900 squares'
+
+# Words that can be read almost anywhere are given up on.
+awk 'BEGIN { for (count = 0; count < 45; count++) { word = word "a"; print word } }' > hopeless
+expect_exit 1 "$PROGRAM" hopeless --out none --drawing poster --level medium --seed 1
+expect_text err 'no fair layout was found'
