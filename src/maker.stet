@@ -17,14 +17,19 @@ pub type Refusal =
   | words_clash(outer: Text, inner: Text)
   | no_layout
 
+pub spec fn is_as_asked(puzzle: Puzzle, squares: [Square], level: Level) -> Bool {
+  puzzle.level == level and every square: Square { puzzle.grid.has(square) == squares.has(square) }
+}
+
 pub fn make(words: [Word], squares: [Square], level: Level, seed: Int) -> Puzzle {
   require squares.size > 0
+  claim if succeeds { is_as_asked(result, squares, level) }
 
   if words.sum(word => word.letters.size) < squares.size { fail Refusal.too_few_letters }
   if not can_fill(words, squares.size) { fail Refusal.no_exact_fit }
   var rng = random.new(seed), shuffled = copy words, has_picked = false
   for number in 0..attempts {
-    // Nested words make good decoys, but some lists work only without them, as of SUN, FLOWER and
+    // Nested words make good decoys, but some lists work only without them, such as SUN, FLOWER and
     // SUNFLOWER. So every other attempt leaves them out.
     allows_nesting = level is not :easy and number % 2 == 0
     rng.shuffle(edit shuffled)
@@ -58,6 +63,8 @@ fn effort_for(square_count: Int) -> Effort {
 type Attempt { squares: [Square], level: Level, must_bend: Bool, rng: Rng, effort: Effort }
 
 fn Attempt.run(edit self, words: [Word]) -> Puzzle? {
+  claim if succeeds and result is some(puzzle) { is_as_asked(puzzle, @squares, @level) }
+
   var answer = try wind(@squares, words, @must_bend, edit @rng, edit @effort)
   var proposal = copy answer, flaws = List<Trail>()
   loop {
@@ -91,6 +98,8 @@ fn Attempt.accepts(edit self, added_flaws: Int) -> Bool {
 
 // Reroutes a fair puzzle toward one false trail for each word, keeping only the fair results.
 fn Attempt.with_decoys(edit self, take puzzle: Puzzle) -> Puzzle {
+  claim if is_as_asked(old puzzle, @squares, @level) { is_as_asked(result, @squares, @level) }
+
   var best = puzzle
   for _ in 0..decoy_tries_per_word * best.answer.size {
     if best.false_trail_count >= best.answer.size { break }
