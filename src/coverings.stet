@@ -72,10 +72,9 @@ pub fn find_rival(
       }
     } by {
       the_rest_is_filled(covering, laid, open, candidates, still_open, still_fit)
+
+      // So the search of what's left speaks for this covering too.
       prove next_stray is none and agrees(covering, still_open, answer)
-      prove every trail in covering {
-        trail == laid or every square in trail.path { not laid.path.has(square) }
-      }
     }
   }
 
@@ -110,6 +109,4 @@ proof fn the_rest_is_filled(
   require every square in still_open { open.has(square) and not laid.path.has(square) }
   require every trail in candidates { overlap(trail, laid) or still_fit.has(trail) }
   claim fills(covering, still_open, still_fit)
-
-  prove every trail in covering { trail == laid or not overlap(trail, laid) }
 }

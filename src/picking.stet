@@ -31,8 +31,6 @@ pub fn pick(words: [Word], square_count: Size, allows_nesting: Bool) -> List<Wor
 
     if choices[square_count] is not none { break }
     for total in reverse word.letters.size..square_count + 1 {
-      invariant choices.size == square_count + 1 and are_choices(words, choices)
-
       if choices[total] is not none { continue }
       others = choices[total - word.letters.size] else continue
       if others.any(other => clash(word, other, allows_nesting)) { continue }

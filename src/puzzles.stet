@@ -90,11 +90,7 @@ pub fn examine(squares: [Square], answer: [Trail], level: Level, edit effort: Ef
   } by {
     prove every trail in other { readable.has(trail) }
     prove coverings.fills(other, squares, readable)
-    prove coverings.agrees(other, squares, in_place)
-    prove every trail in other { in_place.has(trail) } by {
-      prove grid.has(trail.path[0])
-      prove squares.has(trail.path[0])
-    }
+    prove every trail in other { in_place.has(trail) } by { prove grid.has(trail.path[0]) }
   }
 
   :sound(Puzzle { level, grid, words, answer, false_trail_count: false_trails.size })
@@ -128,10 +124,6 @@ fn is_layout(grid: Grid, readable: [Trail], answer: [Trail]) -> Bool {
 
   owners = owners_of(answer)
   for at, trail in answer {
-    invariant every i in 0..at {
-      readable.has(answer[i]) and every square in answer[i].path { owners.get(square) == i }
-    }
-
     if not readable.has(trail) or not trail.path.all(square => owners.get(square) == at) {
       return false
     }

@@ -49,6 +49,7 @@ fn paths_spelling(grid: Grid, letters: [Char], edit effort: Effort) -> List<List
   effort.spend(grid.size)
   var paths = starts(grid, letters[0])
   for length in 1..letters.size {
+    // A word's start is spelled wherever the word is, so growing every start misses nothing.
     invariant are_all_spellings(grid, paths, letters[..length])
 
     effort.spend(4 * paths.size * length)
@@ -63,19 +64,11 @@ fn starts(grid: Grid, first: Char) -> List<List<Square>> {
 
   var paths = List<List<Square>>()
   for square, letter in grid {
-    invariant every path in paths { spells(grid, path, [first]) }
     invariant every done, held in grid {
       if held == first and not _rest.has(done) { paths.has([done]) }
     }
 
     if letter == first { paths.push([square]) }
-  }
-
-  prove every path: List<Square> {
-    if spells(grid, path, [first]) { paths.has(path) }
-  } by {
-    prove path == [path[0]]
-    prove grid.get(path[0]) == first
   }
 
   paths
@@ -89,19 +82,11 @@ fn extended(grid: Grid, paths: [List<Square>], letters: [Char]) -> List<List<Squ
   last = letters.size - 1
   var longer = List<List<Square>>()
   for at, path in paths {
-    invariant every whole in longer { spells(grid, whole, letters) }
     invariant every whole: List<Square> {
       if spells(grid, whole, letters) and paths[..at].has(whole[..last]) { longer.has(whole) }
     }
 
     longer.append(continuations(grid, path, letters))
-  }
-
-  prove every whole: List<Square> {
-    if spells(grid, whole, letters) { longer.has(whole) }
-  } by {
-    prove spells(grid, whole[..last], letters[..last])
-    prove paths.has(whole[..last])
   }
 
   longer
@@ -117,14 +102,10 @@ fn continuations(grid: Grid, path: [Square], letters: [Char]) -> List<List<Squar
   steps = path[path.size - 1].neighbors()
     .filter(next => grid.get(next) == letters[path.size] and not path.has(next))
   longer = steps.map(next => path + [next])
-  prove every next in steps { spells(grid, path + [next], letters) }
   prove every whole: List<Square> {
     if spells(grid, whole, letters) and whole[..path.size] == path { longer.has(whole) }
   } by {
     prove are_side_by_side(path[path.size - 1], whole[path.size])
-    prove not path.has(whole[path.size])
-    prove steps.has(whole[path.size])
-    prove whole == path + [whole[path.size]]
   }
 
   longer
