@@ -11,3 +11,13 @@
 4. On an easy sheet, I can't spell a whole listed word anywhere but in its right place.
 5. The sheet has only words that I gave.
 6. The key and the marked heads show the answer to the grid that's printed.
+
+## Other rules
+- Words are printed in capitals, and listed in alphabetical order. Spaces, hyphens and apostrophes are listed but take no square.
+- An entry with anything else that isn't a letter is refused. That includes a combining mark that doesn't join its letter into one character, as in most Hindi or Thai words.
+- Entries with the same letters count as one word, and the first is kept.
+- A word and its reverse (WOLF, FLOW) never share a sheet. Nor, on an easy sheet, do a word and one that holds it either way round (ANT and PLANT, SUN and VENUS).
+- Another route through a word's own squares counts as a second answer, unless it's just a palindrome read from its tail.
+- Every word of three letters or more bends, unless no such layout is found, as in a shape that's one row.
+- The number of marked heads is rounded up, so there's always one.
+- A run replaces puzzle.svg and key.svg in its folder. If it can't make a puzzle, it leaves them alone. A save that fails may leave a puzzle with no key.
