@@ -2,7 +2,14 @@
 import unicode
 
 // `label` is what the sheet's list shows, and `letters` is what goes in the squares.
-pub data Word { label: Text, letters: List<Char> } where letters.size > 0
+pub type Word { pub readonly label: Text, pub readonly letters: List<Char> } where letters.size > 0
+  // The squares hold what the list shows, without its spaces, hyphens and apostrophes.
+  claim @letters == @label.char_list().filter(c => not takes_no_square(c))
+
+  // The reader is never left with a digit or a mark to outline.
+  claim every c in @letters { unicode.is_letter(c) }
+
+spec fn takes_no_square(c: Char) -> Bool { c == ' ' or c == '-' or c == '\'' or c == '’' }
 
 pub data NotAWord { line_number: Int, entry: Text }
 

@@ -6,8 +6,14 @@ test "words are parted by commas or lines, and comments and blanks are skipped" 
 }
 
 test "spaces, hyphens and apostrophes are listed but take no square" {
-  expect Word.parse("cat's  T-rex")
-    == Word { label: "CAT'S T-REX", letters: "CATSTREX".char_list() }
+  apostrophe = each("'", "’")
+  word = Word.parse("cat{apostrophe}s  T-rex") else panic("it was refused")
+  expect word.label == "CAT{apostrophe}S T-REX" and word.letters == "CATSTREX".char_list()
+}
+
+test "a letter whose capital is two letters is listed as two, and takes two squares" {
+  word = Word.parse("straße") else panic("it was refused")
+  expect word.label == "STRASSE" and word.letters == "STRASSE".char_list()
 }
 
 test "a word that's given twice is kept once" {
