@@ -25,7 +25,7 @@ pub fn Word.parse(entry: Str) -> Word? {
 // entries with the same letters, it keeps the first.
 pub fn parse_list(text: Str) -> List<Word> {
   var words = List<Word>(), seen = Set<List<Char>>()
-  for index, line in text.lines() {
+  for index, line in lines_of(text) {
     if line.trim().starts_with("#") { continue }
     for part in line.split(',') {
       entry = unicode.trim(part)
@@ -38,4 +38,14 @@ pub fn parse_list(text: Str) -> List<Word> {
   }
 
   words
+}
+
+// Spreadsheets and word processors have other line breaks than LF. Word.parse would take one for a
+// space, and so join two words into one that was never given.
+fn lines_of(text: Str) -> List<Str> {
+  text.lines().flat_map(line => unicode.split_where(line, is_line_break))
+}
+
+fn is_line_break(c: Char) -> Bool {
+  c is '\r' | '\u{b}' | '\u{c}' | '\u{85}' | '\u{2028}' | '\u{2029}'
 }

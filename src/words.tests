@@ -5,6 +5,13 @@ test "words are parted by commas or lines, and comments and blanks are skipped" 
   expect labels("").is_empty()
 }
 
+test "every kind of line break parts two words, ends a comment and counts as one line" {
+  end = each("\n", "\r\n", "\r", "\u{b}", "\u{c}", "\u{85}", "\u{2028}", "\u{2029}")
+  expect labels("ant, bee{end}moth{end}") == ["ANT", "BEE", "MOTH"]
+  expect labels("# Week 3{end}ant") == ["ANT"]
+  expect parse_list("ant{end}b33") fails NotAWord { line_number: 2, .. }
+}
+
 test "spaces, hyphens and apostrophes are listed but take no square" {
   apostrophe = each("'", "’")
   word = Word.parse("cat{apostrophe}s  T-rex") else panic("it was refused")
