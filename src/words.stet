@@ -6,8 +6,8 @@ pub type Word { pub readonly label: Text, pub readonly letters: List<Char> } whe
   // The squares hold what the list shows, without its spaces, hyphens and apostrophes.
   claim @letters == @label.char_list().filter(c => not takes_no_square(c))
 
-  // The reader is never left with a digit or a mark to outline.
-  claim every c in @letters { unicode.is_letter(c) }
+  // No square holds a digit, a mark or an invisible character.
+  claim every c in @letters { unicode.is_letter(c) and not unicode.is_default_ignorable(c) }
 
 spec fn takes_no_square(c: Char) -> Bool { c == ' ' or c == '-' or c == '\'' or c == '’' }
 
@@ -17,8 +17,13 @@ pub data NotAWord { line_number: Int, entry: Text }
 pub fn Word.parse(entry: Str) -> Word? {
   label = unicode.nfc(unicode.upper(unicode.words(entry).join(" ")))
   letters = label.char_list().filter(c => c is not ' ' | '-' | '\'' | '’')
-  if letters.is_empty() or not letters.all(c => unicode.is_letter(c)) { return none }
+  if letters.is_empty() or not letters.all(is_visible_letter) { return none }
   Word { label, letters }
+}
+
+// Unicode counts a few blank fillers as letters.
+fn is_visible_letter(c: Char) -> Bool {
+  unicode.is_letter(c) and not unicode.is_default_ignorable(c)
 }
 
 // Reads words that are parted by commas or line breaks, and skips lines that begin with #. Of two

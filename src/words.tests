@@ -32,6 +32,6 @@ test "an accented letter takes one square, however it was typed" {
 }
 
 test "anything but letters is refused, with its line" {
-  entry = each("r2d2", "<b>", "--", "a\u{0}b", "🐛")
+  entry = each("r2d2", "<b>", "--", "a\u{0}b", "a\u{3164}b", "🐛")
   expect parse_list("ant\n{entry}") fails NotAWord { line_number: 2, .. }
 }
