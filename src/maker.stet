@@ -4,9 +4,9 @@ import ./effort { Effort, OutOfEffort }
 import ./picking { can_fill, first_clash, pick }
 import ./puzzles { Level, Puzzle, Verdict, examine }
 import ./squares { Square }
-import ./trails { Trail }
+import ./trails { Trail, has_only }
 import ./winding { wind }
-import ./words { Word }
+import ./words { Word, are_among }
 
 const attempts = 60
 const decoy_tries_per_word = 100
@@ -25,10 +25,15 @@ pub fn make(words: [Word], squares: [Square], level: Level, seed: Int) -> Puzzle
   require squares.size > 0
   claim if succeeds { is_as_asked(result, squares, level) }
 
+  // The sheet has only words that were given.
+  claim if succeeds { are_among(result.words, words) }
+
   if words.sum(word => word.letters.size) < squares.size { fail Refusal.too_few_letters }
   if not can_fill(words, squares.size) { fail Refusal.no_exact_fit }
   var rng = random.new(seed), shuffled = copy words, has_picked = false
   for number in 0..attempts {
+    invariant are_among(shuffled, words)
+
     // Nested words make good decoys, but some lists work only without them, such as SUN, FLOWER and
     // SUNFLOWER. So every other attempt leaves them out.
     allows_nesting = level is not :easy and number % 2 == 0
@@ -64,10 +69,13 @@ type Attempt { squares: [Square], level: Level, must_bend: Bool, rng: Rng, effor
 
 fn Attempt.run(edit self, words: [Word]) -> Puzzle? {
   claim if succeeds and result is some(puzzle) { is_as_asked(puzzle, @squares, @level) }
+  claim if succeeds and result is some(puzzle) { are_among(puzzle.words, words) }
 
   var answer = try wind(@squares, words, @must_bend, edit @rng, edit @effort)
   var proposal = copy answer, flaws = List<Trail>()
   loop {
+    invariant has_only(answer, words) and has_only(proposal, words)
+
     match @judge(proposal) {
       :sound(puzzle) => return puzzle
       :flawed(found) => if flaws.is_empty() or @accepts(found.size - flaws.size) {
@@ -99,9 +107,12 @@ fn Attempt.accepts(edit self, added_flaws: Int) -> Bool {
 // Reroutes a fair puzzle toward one false trail for each word, keeping only the fair results.
 fn Attempt.with_decoys(edit self, take puzzle: Puzzle) -> Puzzle {
   claim if is_as_asked(old puzzle, @squares, @level) { is_as_asked(result, @squares, @level) }
+  claim are_among(result.words, (old puzzle).words)
 
   var best = puzzle
   for _ in 0..decoy_tries_per_word * best.answer.size {
+    invariant are_among(best.words, (old puzzle).words)
+
     if best.false_trail_count >= best.answer.size { break }
     verdict = {
       proposal = @rerouted(best.answer, best.answer[@rng.below(best.answer.size)])
@@ -119,6 +130,8 @@ fn Attempt.with_decoys(edit self, take puzzle: Puzzle) -> Puzzle {
 // Lifts a word that the trail crosses, with a few that are near it, and winds them afresh. If they
 // won't go back another way, they stay as they were.
 fn Attempt.rerouted(edit self, answer: [Trail], trail: Trail) -> List<Trail> {
+  claim if succeeds { has_only(result, answer.map(laid => laid.word)) }
+
   var spot = trail.path[@rng.below(trail.path.size)], spots: List<Square> = [spot]
   for _ in 0..@rng.between(2, 10) {
     next = spot.neighbors()[@rng.below(4)]

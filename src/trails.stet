@@ -22,6 +22,10 @@ pub spec fn is_readable(grid: Grid, words: [Word], trail: Trail) -> Bool {
   words.has(trail.word) and spells(grid, trail.path, trail.word.letters)
 }
 
+pub spec fn has_only(trails: [Trail], words: [Word]) -> Bool {
+  every trail in trails { words.has(trail.word) }
+}
+
 pub fn trace_all(grid: Grid, words: [Word], edit effort: Effort) -> List<Trail> {
   claim if succeeds {
     every trail: Trail { result.has(trail) == is_readable(grid, words, trail) }

@@ -3,7 +3,7 @@ import random { Rng }
 import ./effort { Effort }
 import ./picking { can_fill }
 import ./squares { Square }
-import ./trails { Trail }
+import ./trails { Trail, has_only }
 import ./words { Word }
 
 const turns_per_word = 8
@@ -19,8 +19,12 @@ pub fn wind(
   edit rng: Rng,
   edit effort: Effort,
 ) -> List<Trail>? {
+  claim if succeeds and result is some(laid) { has_only(laid, words) }
+
   var winder = Winder { region, must_bend, free: Set.of(region), waiting: words }
   for _ in 0..turns_per_word * words.size {
+    invariant winder.holds_only(words)
+
     if not winder.lay_one(edit rng, edit effort) {
       for _ in 0..rng.between(1, most_undone) { winder.undo() }
     }
@@ -39,8 +43,16 @@ type Winder {
   laid: List<Trail> = [],
 }
 
+spec fn Winder.holds_only(self, words: [Word]) -> Bool {
+  has_only(@laid, words) and every word in @waiting { words.has(word) }
+}
+
 // It fills the tightest corner of the smallest pocket, since that's where a dead end shows soonest.
 fn Winder.lay_one(edit self, edit rng: Rng, edit effort: Effort) -> Bool {
+  claim every words: List<Word> {
+    if (old self).holds_only(words) { @holds_only(words) }
+  }
+
   pockets = @pockets()
   smallest = pockets.min_by(pocket => pocket.size) else panic("a waiting word has free squares")
   corner =

@@ -11,6 +11,10 @@ pub type Word { pub readonly label: Text, pub readonly letters: List<Char> } whe
 
 spec fn takes_no_square(c: Char) -> Bool { c == ' ' or c == '-' or c == '\'' or c == '’' }
 
+pub spec fn are_among(chosen: [Word], given: [Word]) -> Bool {
+  every word in chosen { given.has(word) }
+}
+
 pub data NotAWord { line_number: Int, entry: Text }
 
 // Returns none unless the entry is made of letters, perhaps with spaces, hyphens or apostrophes.
