@@ -4,7 +4,7 @@ import ./effort { Effort, OutOfEffort }
 import ./picking { can_fill, first_clash, pick }
 import ./puzzles { Level, Puzzle, Verdict, examine }
 import ./squares { Square }
-import ./trails { Trail, has_only }
+import ./trails { Trail, all_bend, has_only }
 import ./winding { wind }
 import ./words { Word, are_among }
 
@@ -28,11 +28,14 @@ pub fn make(words: [Word], squares: [Square], level: Level, seed: Int) -> Puzzle
   // The sheet has only words that were given.
   claim if succeeds { are_among(result.words, words) }
 
+  // A word is left straight only after 30 tries have found no layout in which they all bend.
+  claim if succeeds { all_bend(result.answer) or pick.calls.size > 30 }
+
   if words.sum(word => word.letters.size) < squares.size { fail Refusal.too_few_letters }
   if not can_fill(words, squares.size) { fail Refusal.no_exact_fit }
   var rng = random.new(seed), shuffled = copy words, has_picked = false
   for number in 0..attempts {
-    invariant are_among(shuffled, words)
+    invariant are_among(shuffled, words) and pick.calls.size == number
 
     // Nested words make good decoys, but some lists work only without them, such as SUN, FLOWER and
     // SUNFLOWER. So every other attempt leaves them out.
@@ -70,11 +73,13 @@ type Attempt { squares: [Square], level: Level, must_bend: Bool, rng: Rng, effor
 fn Attempt.run(edit self, words: [Word]) -> Puzzle? {
   claim if succeeds and result is some(puzzle) { is_as_asked(puzzle, @squares, @level) }
   claim if succeeds and result is some(puzzle) { are_among(puzzle.words, words) }
+  claim if succeeds and @must_bend and result is some(puzzle) { all_bend(puzzle.answer) }
 
   var answer = try wind(@squares, words, @must_bend, edit @rng, edit @effort)
   var proposal = copy answer, flaws = List<Trail>()
   loop {
     invariant has_only(answer, words) and has_only(proposal, words)
+    invariant if @must_bend { all_bend(answer) and all_bend(proposal) }
 
     match @judge(proposal) {
       :sound(puzzle) => return puzzle
@@ -108,10 +113,12 @@ fn Attempt.accepts(edit self, added_flaws: Int) -> Bool {
 fn Attempt.with_decoys(edit self, take puzzle: Puzzle) -> Puzzle {
   claim if is_as_asked(old puzzle, @squares, @level) { is_as_asked(result, @squares, @level) }
   claim are_among(result.words, (old puzzle).words)
+  claim if @must_bend and all_bend((old puzzle).answer) { all_bend(result.answer) }
 
   var best = puzzle
   for _ in 0..decoy_tries_per_word * best.answer.size {
     invariant are_among(best.words, (old puzzle).words)
+    invariant if @must_bend and all_bend((old puzzle).answer) { all_bend(best.answer) }
 
     if best.false_trail_count >= best.answer.size { break }
     verdict = {
@@ -131,6 +138,7 @@ fn Attempt.with_decoys(edit self, take puzzle: Puzzle) -> Puzzle {
 // won't go back another way, they stay as they were.
 fn Attempt.rerouted(edit self, answer: [Trail], trail: Trail) -> List<Trail> {
   claim if succeeds { has_only(result, answer.map(laid => laid.word)) }
+  claim if succeeds and @must_bend and all_bend(answer) { all_bend(result) }
 
   var spot = trail.path[@rng.below(trail.path.size)], spots: List<Square> = [spot]
   for _ in 0..@rng.between(2, 10) {

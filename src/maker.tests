@@ -13,20 +13,33 @@ fn expect_fair(list: Str, squares: [Square], level: Level, seed: Int = 1) -> Puz
   puzzle
 }
 
-test "every picture makes a fair puzzle, at every size and level" {
+fn expect_bends(puzzle: Puzzle) {
+  for trail in puzzle.answer {
+    expect trail.path.size < 3 or model.turns_a_corner(trail.path)
+  }
+}
+
+test "every picture makes a fair puzzle of bending words, at every size and level" {
   set_time_limit(120s)
-  _ = expect_fair(garden, each(Picture.all).shape(each(Scale.all)).squares, each(Level.all))
+  squares = each(Picture.all).shape(each(Scale.all)).squares
+  expect_bends(expect_fair(garden, squares, each(Level.all)))
 }
 
 test "rhyming words, which are full of false trails, are rerouted until they're fair" {
   rhymes = "cat,hat,bat,mat,rat,sat,can,man,pan,ran,tan,cap,map,tap,ham,ram"
-  _ = expect_fair(rhymes, Picture.leaf.shape(:small).squares, each(Level.all), each(1..4))
+  expect_bends(expect_fair(rhymes, Picture.leaf.shape(:small).squares, each(Level.all), each(1..4)))
 }
 
 test "a list of compounds and their parts makes a fair puzzle" {
   compounds = "sun,flower,sunflower,rain,bow,rainbow,butter,fly,butterfly,lady,bug,ladybug,"
     + "earth,worm,earthworm,bee,hive,beehive"
   _ = expect_fair(compounds, Picture.apple.shape(:small).squares, each(Level.all))
+}
+
+test "words of one or two letters don't stop the others from bending" {
+  expect_bends(
+    expect_fair("a, ox, elk, moth", grid_of("##### #####").keys(), each(Level.all), each(1..6))
+  )
 }
 
 test "a narrow shape gets straight words" {
@@ -60,5 +73,5 @@ test "each large picture can be filled by words of one length, or by very long o
   dinosaurs = "tyrannosaurus,triceratops,stegosaurus,velociraptor,brachiosaurus,diplodocus,"
     + "ankylosaurus,pterodactyl,iguanodon,allosaurus,spinosaurus,pachycephalosaurus,"
     + "parasaurolophus,apatosaurus"
-  _ = expect_fair(each(fours, dinosaurs), each(Picture.all).shape(:large).squares, :easy)
+  expect_bends(expect_fair(each(fours, dinosaurs), each(Picture.all).shape(:large).squares, :easy))
 }

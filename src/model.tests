@@ -36,3 +36,12 @@ pub fn solve(grid: Map<Square, Char>, words: [List<Char>]) -> Solved {
   paths = words.flat_map(word => readings(grid, word, []))
   Solved { trail_count: paths.size, covering_count: ways_to_cover(grid.keys(), paths) }
 }
+
+// Says whether some step of the path goes another way than the step before it.
+pub fn turns_a_corner(path: [Square]) -> Bool {
+  for at in 2..path.size {
+    if (path[at].row == path[at - 1].row) != (path[at - 1].row == path[at - 2].row) { return true }
+  }
+
+  false
+}

@@ -26,6 +26,17 @@ pub spec fn has_only(trails: [Trail], words: [Word]) -> Bool {
   every trail in trails { words.has(trail.word) }
 }
 
+// A path of side-by-side squares can only reach another row and column by turning a corner.
+pub spec fn bends(path: [Square]) -> Bool {
+  any a in path {
+    any b in path { a.row != b.row and a.column != b.column }
+  }
+}
+
+pub spec fn all_bend(trails: [Trail]) -> Bool {
+  every trail in trails { trail.path.size < 3 or bends(trail.path) }
+}
+
 pub fn trace_all(grid: Grid, words: [Word], edit effort: Effort) -> List<Trail> {
   claim if succeeds {
     every trail: Trail { result.has(trail) == is_readable(grid, words, trail) }

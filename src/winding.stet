@@ -3,7 +3,7 @@ import random { Rng }
 import ./effort { Effort }
 import ./picking { can_fill }
 import ./squares { Square }
-import ./trails { Trail, has_only }
+import ./trails { Trail, all_bend, bends, has_only }
 import ./words { Word }
 
 const turns_per_word = 8
@@ -20,10 +20,12 @@ pub fn wind(
   edit effort: Effort,
 ) -> List<Trail>? {
   claim if succeeds and result is some(laid) { has_only(laid, words) }
+  claim if succeeds and must_bend and result is some(laid) { all_bend(laid) }
 
   var winder = Winder { region, must_bend, free: Set.of(region), waiting: words }
   for _ in 0..turns_per_word * words.size {
     invariant winder.holds_only(words)
+    invariant if must_bend { winder.must_bend and all_bend(winder.laid) }
 
     if not winder.lay_one(edit rng, edit effort) {
       for _ in 0..rng.between(1, most_undone) { winder.undo() }
@@ -52,6 +54,8 @@ fn Winder.lay_one(edit self, edit rng: Rng, edit effort: Effort) -> Bool {
   claim every words: List<Word> {
     if (old self).holds_only(words) { @holds_only(words) }
   }
+
+  claim if @must_bend and all_bend(old @laid) { all_bend(@laid) }
 
   pockets = @pockets()
   smallest = pockets.min_by(pocket => pocket.size) else panic("a waiting word has free squares")
@@ -122,6 +126,8 @@ fn Winder.pockets(self) -> List<List<Square>> {
 }
 
 fn is_straight(path: [Square]) -> Bool {
+  claim result == not bends(path)
+
   path.all(square => square.row == path[0].row)
     or path.all(square => square.column == path[0].column)
 }
