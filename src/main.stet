@@ -3,11 +3,23 @@ import cli
 import io
 import system
 import ./key
-import ./maker { Refusal }
+import ./maker { Refusal, is_as_asked }
 import ./puzzles { Level, Puzzle }
 import ./shapes { Picture, Scale, Shape }
 import ./sheet
-import ./words { Word, parse_list }
+import ./words { Word, are_among, parse_list }
+
+// Only `save` changes a file.
+claim never uses files except [io.reader_or_stdin, io.Reader.read_all, save]
+
+// It's only given two sheets that were drawn from one puzzle, each in its own place.
+claim before save(_, puzzle_svg, key_svg) {
+  any sheet.draw(puzzle, shape, _, _) returned drawn {
+    drawn == puzzle_svg and any key.draw(solved, keyed, _, _) returned answers {
+      answers == key_svg and identical(solved, puzzle) and keyed == shape
+    }
+  }
+}
 
 // Fills a shape with bending words, for a reader to outline.
 data Options {
@@ -69,6 +81,12 @@ fn shapes_for(options: Options) -> List<Shape> {
 }
 
 fn fill_first(choices: [Shape], list: [Word], level: Level, seed: Int) -> (Puzzle, Shape) {
+  claim if succeeds and result is (puzzle, shape) {
+    choices.has(shape)
+      and is_as_asked(puzzle, shape.squares, level)
+      and are_among(puzzle.words, list)
+  }
+
   var message = ""
   for shape in choices {
     puzzle = maker.make(list, shape.squares, level, seed) catch refusal {
@@ -105,6 +123,13 @@ fn save(folder: Path, puzzle_svg: Str, key_svg: Str) {
 }
 
 fn run(options: Options) {
+  // What's drawn has only words that were read, in a shape and at a level that were asked for.
+  claim before sheet.draw(drawn, outline, _, _) {
+    is_as_asked(drawn, outline.squares, options.level)
+      and (any read_words(_) returned given { are_among(drawn.words, given) })
+      and any shapes_for(_) returned choices { choices.has(outline) }
+  }
+
   list = read_words(options.words.path())
   seed = options.seed else Random.below(1_000_000)
   (puzzle, shape) = fill_first(shapes_for(options), list, options.level, seed)

@@ -50,6 +50,24 @@ test "a run that can't make a sheet says why, and saves nothing" with scenarios 
   })
 }
 
+test "a run that can't make a sheet leaves the earlier ones alone" with scenarios {
+  with_tool(() => {
+    expect run_command("garden -o out --size small").exit_code == 0
+    earlier = [read_file("out/puzzle.svg"), read_file("out/key.svg")]
+    write_file("tee", "###\n.#.\n")
+    expect run_command("- -o out --drawing tee", input: "ant, bee") == refusal(
+      1,
+      "can't fill 4 squares: no choice of the words has just that many letters. Add some of other lengths",
+    )
+    expect run_command("- -o out --drawing tee", input: "moth") == refusal(
+      1,
+      "can't fill 4 squares: no fair layout was found. Try other words, another shape or another seed",
+    )
+    expect run_command("- -o out", input: "b33").exit_code == 2
+    expect [read_file("out/puzzle.svg"), read_file("out/key.svg")] == earlier
+  })
+}
+
 test "a teacher can draw a shape" with scenarios {
   with_tool(() => {
     write_file("ring", "####\n#..#\n####\n")
