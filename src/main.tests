@@ -1,8 +1,7 @@
 // These tests run the real main on a simulated machine.
 import server/scenarios { CommandResult, check_concurrent, read_file, run_command, write_file }
 import ./helpers { garden }
-import ./model
-import ./squares { Square }
+import ./printed { Printed, expect_fair_pair, read_sheet }
 
 fn with_tool(scene: fn()) {
   scenarios.run(main, autostart: false, files: [("garden", garden)], scene)
@@ -83,42 +82,49 @@ test "a teacher can draw a shape" with scenarios {
   })
 }
 
-fn between(text: Str, opening: Str, closing: Str) -> Text {
-  (text.cut_text(opening).1 else panic("it's missing")).cut_text(closing).0
-}
-
-fn drawn_letters(svg: Str) -> List<(Square, Char)> {
-  svg.split_text(`class="square"`).list()[1..].map(part => {
-    place = between(part, "translate(", ")").split(',').filter_map(number => number.to_int())
-    letter = between(between(part, "<text", "/text>"), ">", "<").char_list()[0]
-    (Square { row: place[1] / 100, column: place[0] / 100 }, letter)
-  })
+// Runs the command, and returns the puzzle and the key that it saved, which have to be a fair pair.
+fn print_sheets(arguments: Str, level: Level, seed: Int, input: Str = "") -> (Printed, Printed) {
+  expect run_command(
+    "{arguments} -o out --level {level.name} --seed {seed}",
+    input: input,
+  ).exit_code == 0
+  puzzle = read_sheet(read_file("out/puzzle.svg") else panic("no puzzle"))
+  answers = read_sheet(read_file("out/key.svg") else panic("no key"))
+  expect_fair_pair(puzzle, answers, level is :easy)
+  (puzzle, answers)
 }
 
 test "the printed puzzle has one answer, which the key and the heads show" with scenarios {
   level = each(Level.all)
   with_tool(() => {
-    expect run_command("garden -o out --seed 7 --level {level.name}").exit_code == 0
-    puzzle_svg = read_file("out/puzzle.svg") else panic("no puzzle")
-    key_svg = read_file("out/key.svg") else panic("no key")
-    grid = Map.of_pairs(drawn_letters(puzzle_svg))
-    listed = puzzle_svg.split_text(`class="word"`)
-      .list()[1..]
-      .map(part => between(part, ">", "<").char_list())
-    solved = model.solve(grid, listed)
-    expect solved.covering_count == 1
-    expect level is not :easy or solved.trail_count == listed.size
+    (puzzle, _) = print_sheets("garden", level, 7)
+    expect puzzle.cells.size == 120
+  })
+}
 
-    bodies = key_svg.split_text(`class="caterpillar"`).list()[1..].map(part => drawn_letters(part))
-    expect bodies.map(body => body.map(segment => segment.1)).sorted() == listed
-    expect bodies.sum(body => body.size) == 120 and Map.of_pairs(drawn_letters(key_svg)) == grid
-    for body in bodies {
-      for at in 1..body.size { expect body[at].0.neighbors().has(body[at - 1].0) }
-    }
+test "so does a puzzle of rhymes, palindromes, tiny words or nested ones" with scenarios {
+  list = each(
+    "cat, hat, bat, mat, rat, sat, can, man, pan, ran, tan, cap, map, tap, ham, ram",
+    "level, kayak, radar, noon, civic, eye, pup, mom, dad, tot, refer, madam, gig, bob",
+    "a, I, ox, up, go, by, we, he, do, my, us, to, fox, elk, fly, jet, hut, cow, pen, red, rug, zoo",
+    "sun, flower, sunflower, rain, bow, rainbow, lady, bug, lady bug, earth, worm, earthworm, "
+      + "butter, fly, butterfly, bee, hive, beehive",
+  )
+  (level, seed) = (each(Level.all), each(1..3))
+  with_tool(() => {
+    _ = print_sheets("- --shape heart --size small", level, seed, list)
+  })
+}
 
-    for at, part in puzzle_svg.split_text(`class="square"`).list()[1..] {
-      if part.contains(`class="head"`) { expect bodies.any(body => body[0].0 == grid.keys()[at]) }
-    }
+test "words with spaces, hyphens, apostrophes or accents are listed as given, and can be found"
+    with scenarios {
+  (level, seed) = (each(Level.all), each(1..4))
+  with_tool(() => {
+    // These have just 48 letters, so all of them are used.
+    given = "lady  bug, T-rex, cat's eye, aran\u{303}a, été, d’or, Straße, ёж, zebra, ox, yak"
+    (puzzle, _) = print_sheets("-", level, seed, given)
+    expect puzzle.list.map(entry => entry.label).join(", ")
+      == "ARAÑA, CAT'S EYE, D’OR, ÉTÉ, LADY BUG, OX, STRASSE, T-REX, YAK, ZEBRA, ЁЖ"
   })
 }
 

@@ -1,7 +1,7 @@
 // A slow solver that's written from the spec's words, and calls none of the program's functions.
 import ./squares { Square }
 
-fn touches(a: Square, b: Square) -> Bool {
+pub fn touches(a: Square, b: Square) -> Bool {
   (a.row == b.row and (a.column - b.column).abs() == 1)
     or (a.column == b.column and (a.row - b.row).abs() == 1)
 }

@@ -1,0 +1,155 @@
+// Reads a saved sheet back as a reader would see it, with none of the program's functions.
+import html
+import ./model
+import ./squares { Square }
+
+data Element { tag: html.Tag, text: Text = "", children: List<Element> = [] }
+
+fn parse(svg: Str) -> Element {
+  var open: List<Element> = [Element { tag: html.Tag { name: "document" } }]
+  for token in html.tokens(svg) {
+    match token {
+      :start(tag) => if tag.is_self_closing {
+        open[open.size - 1].children.push(Element { tag })
+      } else {
+        open.push(Element { tag })
+      }
+      :end(name) => {
+        closed = open.pop() else panic("a tag is closed twice")
+        expect closed.tag.name == name
+        open[open.size - 1].children.push(closed)
+      }
+      :text(text) => open[open.size - 1].text.add(text)
+      :comment(_) => {}
+    }
+  }
+
+  expect open.size == 1
+  open[0].only("svg")
+}
+
+fn Element.attribute(self, name: Str) -> Text { @tag.get(name) else "" }
+
+fn Element.named(self, name: Str) -> List<Element> {
+  @children.filter(child => child.tag.name == name)
+}
+
+fn Element.only(self, name: Str) -> Element {
+  found = @named(name)
+  expect found.size == 1
+  found[0]
+}
+
+fn Element.descendants(self) -> List<Element> {
+  @children + @children.flat_map(child => child.descendants())
+}
+
+fn Element.of_class(self, class: Str) -> List<Element> {
+  @descendants().filter(inner => inner.attribute("class") == class)
+}
+
+fn square_at(point: Str) -> Square {
+  [x, y] = point.split(',').filter_map(number => number.to_int()) else panic("it isn't a point")
+  expect x % 100 == 0 and y % 100 == 0
+  Square { row: y / 100, column: x / 100 }
+}
+
+// A head has feelers on the puzzle, and two white eyes on the key. Only the key has colors.
+pub data Cell { square: Square, letter: Char, is_head: Bool, color: Text? }
+
+fn cell_of(group: Element) -> Cell {
+  [letter] = group.only("text").text.char_list() else panic("a square has one letter")
+  fills = group.descendants()
+    .filter(inner => inner.tag.name == "circle")
+    .filter_map(circle => circle.tag.get("fill"))
+  Cell {
+    square: square_at(group.attribute("transform").trim_prefix("translate(").trim_suffix(")")),
+    letter,
+    is_head: group.of_class("head").size == 1 or fills.count(fill => fill == "white") == 2,
+    color: fills.first().map(fill => "{fill}"),
+  }
+}
+
+pub data Line { path: List<Square>, color: Text }
+pub data Caterpillar { segments: List<Cell>, lines: List<Line> }
+
+fn caterpillar_of(group: Element) -> Caterpillar {
+  lines = group.named("polyline").map(line => Line {
+    path: line.attribute("points").words().map(point => square_at(point)),
+    color: line.attribute("stroke"),
+  })
+
+  Caterpillar { segments: group.of_class("square").map(square => cell_of(square)), lines }
+}
+
+pub data Listed { label: Text, dot: Text }
+
+pub fn Listed.letters(self) -> List<Char> {
+  @label.char_list().filter(c => not " -'’".char_list().has(c))
+}
+
+pub data Printed { cells: List<Cell>, caterpillars: List<Caterpillar>, list: List<Listed> }
+
+pub fn read_sheet(svg: Str) -> Printed {
+  page = parse(svg)
+  picture = page.only("svg")
+  Printed {
+    cells: picture.of_class("square").map(square => cell_of(square)),
+    caterpillars: picture.of_class("caterpillar").map(group => caterpillar_of(group)),
+    list: page.named("g").map(row => Listed {
+      label: row.only("text").text,
+      dot: row.only("circle").attribute("fill"),
+    }),
+  }
+}
+
+pub fn Printed.squares(self) -> List<Square> { @cells.map(cell => cell.square) }
+
+fn Printed.grid(self) -> Map<Square, Char> {
+  grid = Map.of(@cells, cell => (cell.square, cell.letter))
+  expect grid.size == @cells.size
+  grid
+}
+
+// Solves the printed puzzle from its printed list, and compares that with the key and the heads.
+pub fn expect_fair_pair(puzzle: Printed, key: Printed, is_easy: Bool) {
+  listed = puzzle.list.map(entry => entry.letters())
+  solved = model.solve(puzzle.grid(), listed)
+  expect solved.covering_count == 1
+  expect not is_easy or solved.trail_count == listed.size
+
+  expect key.grid() == puzzle.grid()
+  expect key.list.map(entry => entry.label) == puzzle.list.map(entry => entry.label)
+  expect key.caterpillars.map(body => body.letters()).sorted() == listed.sorted()
+  expect key.caterpillars.sum(body => body.segments.size) == key.cells.size
+  for body in key.caterpillars {
+    entry =
+      key.list.first_where(entry => entry.letters() == body.letters()) else panic("it's listed")
+    expect_whole(body, entry.dot)
+  }
+
+  heads = puzzle.cells.filter(cell => cell.is_head)
+  expect heads.size > 0
+  for head in heads {
+    expect key.caterpillars.any(body => body.segments[0].square == head.square)
+  }
+
+  // The puzzle gives nothing else away.
+  expect puzzle.caterpillars.is_empty() and puzzle.list.all(entry => entry.dot == "white")
+  expect puzzle.squares().map(square => (square.row, square.column)).is_sorted()
+}
+
+fn Caterpillar.letters(self) -> List<Char> { @segments.map(segment => segment.letter) }
+
+pub fn Caterpillar.path(self) -> List<Square> { @segments.map(segment => segment.square) }
+
+// It has one face, on its first letter, and one color. Its lines join its segments in order.
+fn expect_whole(body: Caterpillar, color: Str) {
+  path = body.path()
+  for at, segment in body.segments {
+    expect segment.is_head == (at == 0) and segment.color == color
+    expect at == 0 or model.touches(path[at - 1], path[at])
+  }
+
+  expect body.lines.all(line => line.path == path) and body.lines.last()?.color == color
+}
