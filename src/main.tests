@@ -128,6 +128,45 @@ test "words with spaces, hyphens, apostrophes or accents are listed as given, an
   })
 }
 
+const drawings = embed "shapes/"
+
+// Reads a shape straight from its file, and leaves out its stalks.
+fn outline_of(name: Str, position: Int) -> List<Text> {
+  (_, bytes) = drawings.first_where(((file, _)) => file == "{name}.txt") else panic("it has a file")
+  drawing =
+    bytes.utf8_lossy().split_text("\n\n").list()[position].replace("/", " ").replace("\\", " ")
+  drawing.trim_end().lines().map(row => "{row.trim_end()}")
+}
+
+test "the printed squares are those of the shape and the size that were asked for" with scenarios {
+  set_time_limit(120s)
+  name = each("leaf", "apple", "butterfly", "heart", "mushroom")
+  (size, position) = each(("small", 0), ("medium", 1), ("large", 2))
+  with_tool(() => {
+    (puzzle, _) = print_sheets("garden --shape {name} --size {size}", :medium, position)
+    expect puzzle.outline() == outline_of(name, position)
+  })
+}
+
+test "the default is a leaf, and a shape that's made smaller to fit is still that shape"
+    with scenarios {
+  with_tool(() => {
+    expect print_sheets("garden", :easy, 1).0.outline() == outline_of("leaf", 2)
+    few = "mercury, venus, earth, mars, jupiter, saturn, uranus, neptune, moon, sun"
+    expect print_sheets("- --shape mushroom", :medium, 1, few).0.outline()
+      == outline_of("mushroom", 0)
+  })
+}
+
+test "the printed squares stand where a drawing put them" with scenarios {
+  with_tool(() => {
+    // This has a margin, a hole, an island and stalks, and no flip or turn leaves it the same.
+    write_file("drawing", "\u{feff}\r\n..|/\r\n #####\r\n.#.###  ##\r\n #### \\ ##\r\n.##...\r\n")
+    (puzzle, _) = print_sheets("garden --drawing drawing", :easy, 1)
+    expect puzzle.outline() == ["", "", " #####", " # ###  ##", " ####   ##", " ##"]
+  })
+}
+
 test "two runs into one folder leave a matching pair" with scenarios {
   with_tool(
     () => check_concurrent(

@@ -93,8 +93,10 @@ pub data Printed { cells: List<Cell>, caterpillars: List<Caterpillar>, list: Lis
 pub fn read_sheet(svg: Str) -> Printed {
   page = parse(svg)
   picture = page.only("svg")
+  cells = picture.of_class("square").map(square => cell_of(square))
+  expect_in_view(cells, picture)
   Printed {
-    cells: picture.of_class("square").map(square => cell_of(square)),
+    cells,
     caterpillars: picture.of_class("caterpillar").map(group => caterpillar_of(group)),
     list: page.named("g").map(row => Listed {
       label: row.only("text").text,
@@ -103,7 +105,30 @@ pub fn read_sheet(svg: Str) -> Printed {
   }
 }
 
-pub fn Printed.squares(self) -> List<Square> { @cells.map(cell => cell.square) }
+// A square that's outside the picture's viewBox would be cut off.
+fn expect_in_view(cells: [Cell], picture: Element) {
+  [left, top, width, height] = picture.attribute("viewbox")
+      .words()
+      .filter_map(number => number.to_int())
+    else panic("it has no viewBox")
+  for cell in cells {
+    expect left + 50 <= 100 * cell.square.column <= left + width - 50
+    expect top + 50 <= 100 * cell.square.row <= top + height - 50
+  }
+}
+
+fn Printed.squares(self) -> List<Square> { @cells.map(cell => cell.square) }
+
+// Returns a line for each row, with a # for each square and a space for each gap.
+pub fn Printed.outline(self) -> List<Text> {
+  var rows = List<Text>()
+  for square in @squares().sorted_by(square => square.column) {
+    rows.grow_to(square.row + 1, "")
+    rows[square.row] = rows[square.row].pad_end(square.column) + "#"
+  }
+
+  rows
+}
 
 fn Printed.grid(self) -> Map<Square, Char> {
   grid = Map.of(@cells, cell => (cell.square, cell.letter))
