@@ -46,6 +46,22 @@ test "a narrow shape gets straight words" {
   _ = expect_fair("ant, moth", grid_of("#######").keys(), each(Level.all))
 }
 
+test "each drawing of 3 by 3 is filled if it can be, and by bending words if it can be" {
+  set_time_limit(120s)
+  list = "ox, fly, crab, snipe"  // No letter is repeated, so every layout is fair.
+  for marks in 1..512 {
+    squares = grid_of("### ### ###")
+      .keys()
+      .filter(square => ((marks >> (3 * square.row + square.column)) & 1) == 1)
+    if model.can_lay(squares, [2, 3, 4, 5], false) {
+      puzzle = expect_fair(list, squares, :easy)
+      if model.can_lay(squares, [2, 3, 4, 5], true) { expect_bends(puzzle) }
+    } else {
+      expect make(parse_list(list), squares, :easy, 1) fails :no_exact_fit | :no_layout
+    }
+  }
+}
+
 test "a seed always makes the same puzzle, and another seed makes another" {
   (given, leaf) = (parse_list(garden), Picture.leaf.shape(:small).squares)
   expect make(given, leaf, :easy, 1).answer == make(given, leaf, :easy, 1).answer

@@ -45,3 +45,15 @@ pub fn turns_a_corner(path: [Square]) -> Bool {
 
   false
 }
+
+// Says whether paths of some of these lengths can fill the squares, by trying every way.
+pub fn can_lay(left: [Square], lengths: [Int], must_bend: Bool) -> Bool {
+  if left.is_empty() { return true }
+  length = lengths.first() else return false
+  blank = Map.of(left, square => (square, Char('A')))
+  can_lay(left, lengths[1..], must_bend)
+    or readings(blank, List.filled(length, Char('A')), []).any(path => {
+      (not must_bend or length < 3 or turns_a_corner(path))
+        and can_lay(left.filter(square => not path.has(square)), lengths[1..], must_bend)
+    })
+}
