@@ -31,6 +31,10 @@ test "the seed that's printed makes the same sheet again" with scenarios {
     seed = report.words().last() else panic("nothing was printed")
     expect run_command("garden -o again --shape heart --seed {seed}").stdout == report
     expect read_file("first/puzzle.svg") is some(svg) and read_file("again/puzzle.svg") == svg
+    expect read_file("first/key.svg") is some(answers) and read_file("again/key.svg") == answers
+    for name in ["puzzle", "key"] {
+      expect read_file("first/{name}.svg") is some(saved) and saved.contains(", easy, seed {seed}<")
+    }
   })
 }
 
@@ -125,6 +129,15 @@ test "words with spaces, hyphens, apostrophes or accents are listed as given, an
     (puzzle, _) = print_sheets("-", level, seed, given)
     expect puzzle.list.map(entry => entry.label).join(", ")
       == "ARAÑA, CAT'S EYE, D’OR, ÉTÉ, LADY BUG, OX, STRASSE, T-REX, YAK, ZEBRA, ЁЖ"
+  })
+}
+
+test "a sheet of one word still has a marked head" with scenarios {
+  level = each(Level.all)
+  with_tool(() => {
+    write_file("dot", "#")
+    (puzzle, _) = print_sheets("- --drawing dot", level, 1, "a")
+    expect puzzle.cells.count(cell => cell.is_head) == 1
   })
 }
 

@@ -95,6 +95,7 @@ pub fn read_sheet(svg: Str) -> Printed {
   picture = page.only("svg")
   cells = picture.of_class("square").map(square => cell_of(square))
   expect_in_view(cells, picture)
+  expect_room_for_list(page.named("g"), picture)
   Printed {
     cells,
     caterpillars: picture.of_class("caterpillar").map(group => caterpillar_of(group)),
@@ -115,6 +116,23 @@ fn expect_in_view(cells: [Cell], picture: Element) {
     expect left + 50 <= 100 * cell.square.column <= left + width - 50
     expect top + 50 <= 100 * cell.square.row <= top + height - 50
   }
+}
+
+// Each line of the list begins on the page, between the picture and the footer, and clear of the
+// lines above and below it.
+fn expect_room_for_list(rows: [Element], picture: Element) {
+  picture_end = picture.numbers("y")[0] + picture.numbers("height")[0]
+  places = rows.map(row => row.numbers("transform"))
+  for at, place in places {
+    [x, y, scale] = place else panic("a line is moved and scaled")
+    height = 20.0 * scale
+    expect 0.0 < x < 800.0 and picture_end < y - height and y < 1015.0
+    expect places[..at].all(other => other[0] != x or (other[1] - y).abs() >= height)
+  }
+}
+
+fn Element.numbers(self, name: Str) -> List<F64> {
+  @attribute(name).split_in(ascii_set("(), ")).filter_map(part => part.to_float())
 }
 
 fn Printed.squares(self) -> List<Square> { @cells.map(cell => cell.square) }
