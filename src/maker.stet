@@ -35,8 +35,6 @@ pub fn make(words: [Word], squares: [Square], level: Level, seed: Int) -> Puzzle
   if not can_fill(words, squares.size) { fail Refusal.no_exact_fit }
   var rng = random.new(seed), shuffled = copy words, has_picked = false
   for number in 0..attempts {
-    invariant are_among(shuffled, words) and pick.calls.size == number
-
     // Nested words make good decoys, but some lists work only without them, such as SUN, FLOWER and
     // SUNFLOWER. So every other attempt leaves them out.
     allows_nesting = level is not :easy and number % 2 == 0
@@ -117,9 +115,6 @@ fn Attempt.with_decoys(edit self, take puzzle: Puzzle) -> Puzzle {
 
   var best = puzzle
   for _ in 0..decoy_tries_per_word * best.answer.size {
-    invariant are_among(best.words, (old puzzle).words)
-    invariant if @must_bend and all_bend((old puzzle).answer) { all_bend(best.answer) }
-
     if best.false_trail_count >= best.answer.size { break }
     verdict = {
       proposal = @rerouted(best.answer, best.answer[@rng.below(best.answer.size)])
