@@ -13,12 +13,12 @@
 6. The key and the marked heads show the answer to the grid that's printed.
 
 ## Other rules
-- Words are printed in capitals, and listed in alphabetical order. Spaces, hyphens and apostrophes are listed but take no square.
+- Words are printed in capitals, and listed in alphabetical order. Spaces, hyphens and apostrophes (' and ’) are listed but take no square. The marks ʼ and ʻ, which some languages use as letters, do take one.
 - Any kind of line break parts two words, including a lone CR and a word processor's soft break. A tab doesn't, and counts as a space.
 - An entry with anything else that isn't a letter is refused. That includes an invisible filler, and a combining mark that doesn't join its letter into one character, as in most Hindi or Thai words.
 - Entries with the same letters count as one word, and the first is kept.
 - A word and its reverse (WOLF, FLOW) never share a sheet. Nor, on an easy sheet, do a word and one that holds it either way round (ANT and PLANT, SUN and VENUS).
 - Another route through a word's own squares counts as a second answer, unless it's just a palindrome read from its tail.
-- Every word of three letters or more bends, unless no such layout is found, as in a shape that's one row.
+- Every word of three letters or more bends, unless 30 tries find no such layout, as in a shape that's one row. Then any number of them may be straight.
 - The number of marked heads is rounded up, so there's always one.
 - A run replaces puzzle.svg and key.svg in its folder. If it can't make a puzzle, it leaves them alone. A save that fails may leave a puzzle with no key.

@@ -21,16 +21,23 @@ Words are parted by commas or line breaks, and a line that begins with `#` is sk
 It exits with 1 if it can't make a puzzle of the words, 2 for bad input, and 3 if it can't save. A built-in shape usually takes well under a second, and a drawing of 50 by 50 takes 5 to 20 seconds. Giving up takes longer.
 
 ## What's proved
-These hold for every puzzle that it makes, before it's drawn (src/puzzles.stet).
+These hold for every puzzle that it makes. The proofs start from the list and the shape as they were read, and stop at the puzzle that's handed over to be drawn.
 - There's only one way to cover the grid with the sheet's words, even if you ignore the heads or use a word twice. A palindrome that's read from its other end is the same caterpillar.
 - On an easy sheet, no word of the sheet's list can be spelled anywhere but in its right place.
+- The puzzle has only words from the list, and has the level that you asked for.
+- A word's squares hold just what its line in the list says, less the spaces, hyphens and apostrophes.
+- Every word of three letters or more bends, unless the first 30 tries all failed. That doesn't say that no such layout exists.
 - The grid has exactly the squares of its shape, and each square that's chosen for a head begins a word of the answer.
+- The two sheets that it saves were drawn from that one puzzle. It changes no file until both are drawn.
 
 ## What's checked on every run
-Every square belongs to exactly one word, and each chosen word is in the answer once, through side-by-side squares. The check is proved to let nothing else through.
+Every square belongs to exactly one word, and each chosen word is in the answer once, through side-by-side squares. The check is proved to let nothing else through. If it ever failed, the command would crash and save nothing.
 
 ## What's only tested
-- That it finds a puzzle at all. The search is random and limited, so it may give up where one exists.
-- That the sheet has only your words, and that lists, drawings and options are read rightly.
-- That the SVG files show that puzzle and its answer. A test reads them back, and solves the grid with a separate solver.
-- That a failed save, or two runs at once, never leaves a key beside another puzzle.
+- That it finds a puzzle at all. The search is random and limited, so it may give up where one exists. On every drawing of 3 by 3, with one list, it fills the shape and bends the words whenever a slow search can.
+- That lists, drawings and options are read rightly, and that the printed squares stand where `--shape`, `--size` or `--drawing` put them.
+- That the SVG files show that puzzle and its answer. Tests read both back for every shape, size and level, and for several lists and seeds. They solve the printed grid from the printed list with a separate solver, and check the marked heads, each caterpillar's letters, line, face and color, and its dot in the list.
+- That a seed makes the same sheets again, and how many heads are marked.
+- That each sheet is saved under its own name, and that a failed save, or two runs at once, never leaves a key beside another puzzle.
+
+Nothing checks the decoration (the backdrop, stalks and legs), or how wide a text is in your font.
