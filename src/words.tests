@@ -12,6 +12,12 @@ test "every kind of line break parts two words, ends a comment and counts as one
   expect parse_list("ant{end}b33") fails NotAWord { line_number: 2, .. }
 }
 
+test "cells that are pasted from a spreadsheet are a word each" {
+  expect labels("# Week\t3\nbug\tgrub\t\tlady bug\r\n\tflea, tick\t\r\n")
+    == ["BUG", "GRUB", "LADY BUG", "FLEA", "TICK"]
+  expect parse_list("ant\tbee\nmoth\tb33") fails NotAWord { line_number: 2, entry: "b33" }
+}
+
 test "spaces, hyphens and apostrophes are listed but take no square" {
   apostrophe = each("'", "’")
   word = Word.parse("cat{apostrophe}s  T-rex") else panic("it was refused")
