@@ -18,6 +18,20 @@ test "cells that are pasted from a spreadsheet are a word each" {
   expect parse_list("ant\tbee\nmoth\tb33") fails NotAWord { line_number: 2, entry: "b33" }
 }
 
+test "no unseen character but a space can join two words into one" {
+  var joiners = List<Text>()
+  for code in 0..=0x10ffff {
+    c = Char.of(u32(code)) else continue
+    is_unseen = unicode.is_default_ignorable(c)
+      or unicode.category(c) is :control | :format | :line_separator | :paragraph_separator
+    if not is_unseen { continue }
+    read = labels("ant{c}bee") catch NotAWord { .. } { continue }
+    if read != ["ANT", "BEE"] { joiners.push("U+{code.hex(4)}") }
+  }
+
+  expect joiners == []
+}
+
 test "spaces, hyphens and apostrophes are listed but take no square" {
   apostrophe = each("'", "’")
   word = Word.parse("cat{apostrophe}s  T-rex") else panic("it was refused")
