@@ -14,7 +14,7 @@
 
 ## Other rules
 - Words are printed in capitals, and listed in alphabetical order. Spaces, hyphens and apostrophes (' and ’) are listed but take no square. The marks ʼ and ʻ, which some languages use as letters, do take one.
-- Any kind of line break parts two words, including a lone CR and a word processor's soft break. A tab doesn't, and counts as a space.
+- Any kind of line break parts two words, including a lone CR and a word processor's soft break. Spaces don't, however many there are.
 - An entry with anything else that isn't a letter is refused. That includes an invisible filler, and a combining mark that doesn't join its letter into one character, as in most Hindi or Thai words.
 - Entries with the same letters count as one word, and the first is kept.
 - A word and its reverse (WOLF, FLOW) never share a sheet. Nor, on an easy sheet, do a word and one that holds it either way round (ANT and PLANT, SUN and VENUS).

@@ -7,7 +7,7 @@ Fills a shape with a teacher's words, each bending through side-by-side squares.
     tmp/main examples/garden.txt --out tmp/spring --shape butterfly --size medium --level hard --title "In the Garden"
     tmp/main examples/garden.txt --out tmp/fish --drawing examples/fish.txt --seed 7
 
-Words are parted by commas or line breaks, and a line that begins with `#` is skipped. Give some to spare, since it picks those whose lengths fill the shape. `-` reads them from standard input.
+Words are parted by commas, tabs or line breaks, and a line that begins with `#` is skipped. Give some to spare, since it picks those whose lengths fill the shape. `-` reads them from standard input.
 
 | Option | |
 |-|-|

@@ -23,7 +23,7 @@ claim before save(_, puzzle_svg, key_svg) {
 
 // Fills a shape with bending words, for a reader to outline.
 data Options {
-  words: cli.FileOrDash,  // a file of words, parted by commas or lines, or - for standard input
+  words: cli.FileOrDash,  // a file of words, parted by commas, tabs or lines, or - for stdin
   out: cli.File,          // the folder to save the sheets in
   shape: Picture?,        // (default: leaf)
   size: Scale?,           // 48, 84 or 120 squares (default: the largest that the words fill)

@@ -1,6 +1,8 @@
 // Reads the teacher's list of words.
 import unicode
 
+const separators = ascii_set(",\t")
+
 // `label` is what the sheet's list shows, and `letters` is what goes in the squares.
 pub type Word { pub readonly label: Text, pub readonly letters: List<Char> } where letters.size > 0
   // The squares hold what the list shows, without its spaces, hyphens and apostrophes.
@@ -30,13 +32,13 @@ fn is_visible_letter(c: Char) -> Bool {
   unicode.is_letter(c) and not unicode.is_default_ignorable(c)
 }
 
-// Reads words that are parted by commas or line breaks, and skips lines that begin with #. Of two
-// entries with the same letters, it keeps the first.
+// Reads words that are parted by commas, tabs or line breaks, and skips lines that begin with #. Of
+// two entries with the same letters, it keeps the first.
 pub fn parse_list(text: Str) -> List<Word> {
   var words = List<Word>(), seen = Set<List<Char>>()
   for index, line in lines_of(text) {
     if line.trim().starts_with("#") { continue }
-    for part in line.split(',') {
+    for part in line.split_in(separators) {
       entry = unicode.trim(part)
       if entry.is_empty() { continue }
       word = Word.parse(entry) else fail NotAWord { line_number: index + 1, entry }
