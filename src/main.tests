@@ -1,5 +1,7 @@
 // These tests run the real main on a simulated machine.
-import server/scenarios { CommandResult, check_concurrent, read_file, run_command, write_file }
+import server/scenarios {
+  CommandResult, check_concurrent, main_host, read_file, run_command, write_file,
+}
 import ./helpers { garden }
 import ./printed { Printed, expect_fair_pair, read_sheet }
 
@@ -187,6 +189,15 @@ test "two runs into one folder leave a matching pair" with scenarios {
       "garden -o out --size small --seed 2",
     )
   )
+}
+
+test "a full disk doesn't cost the earlier puzzle its key" with scenarios {
+  with_tool(() => {
+    expect run_command("garden -o out --size small --seed 1").exit_code == 0
+    main_host().edit_disk(disk => { disk.free_bytes = 0 })
+    expect run_command("garden -o out --seed 2").exit_code == 3
+    expect read_file("out/key.svg") is some(answers) and answers.contains("seed 1<")
+  })
 }
 
 test "whatever fails, a key is never left beside another puzzle" with scenarios {

@@ -22,6 +22,12 @@ echo 'mercury, venus, earth, mars, jupiter, saturn, uranus, neptune, moon, sun, 
 expect_exit 0 "$PROGRAM" planets --out week/one --title Planets --seed 1
 expect_text week/one/puzzle.svg '>Planets<'
 
+# A key that the class can't read stays that way when it's replaced.
+chmod 600 week/one/key.svg
+expect_exit 0 "$PROGRAM" planets --out week/one --seed 2
+ls -l week/one/key.svg > listing
+expect_text listing '-rw-------'
+
 expect_exit 1 "$PROGRAM" planets --out week/two --size large
 expect_text err "can't fill 120 squares"
 
