@@ -1,4 +1,6 @@
 // These tests run the real main on a simulated machine.
+import file_details
+import system { FakeDisk }
 import server/scenarios {
   CommandResult, check_concurrent, main_host, read_file, run_command, write_file,
 }
@@ -198,6 +200,32 @@ test "a full disk doesn't cost the earlier puzzle its key" with scenarios {
     expect run_command("garden -o out --seed 2").exit_code == 3
     expect read_file("out/key.svg") is some(answers) and answers.contains("seed 1<")
   })
+}
+
+// Returns the name, the permissions and the text of each file in the folder.
+fn files_in(folder: Path) -> List<(Text, Int?, Text)> {
+  io.list_names(folder).map(name => {
+    (name, file_details.metadata("{folder}/{name}", false)?.mode, io.read_text("{folder}/{name}"))
+  })
+}
+
+test "a save replaces both sheets and keeps their permissions, or else changes nothing"
+    with Fs, Disk, FileInfo, FileControl = FakeDisk.new() {
+  (puzzle_mode, key_mode) = (each(0o644, 0o600, 0o444), each(0o644, 0o600, 0o444))
+  room = each(0..=20)
+  save("out", "old puzzle", "old key")
+  file_details.chmod("out/puzzle.svg", puzzle_mode)
+  file_details.chmod("out/key.svg", key_mode)
+  Fs.free_bytes = room
+  if room >= "new puzzle".size + "new key".size and puzzle_mode != 0o444 and key_mode != 0o444 {
+    save("out", "new puzzle", "new key")
+    expect files_in("out")
+      == [("key.svg", key_mode, "new key"), ("puzzle.svg", puzzle_mode, "new puzzle")]
+  } else {
+    expect save("out", "new puzzle", "new key") fails io.Error { reason: :full | :denied, .. }
+    expect files_in("out")
+      == [("key.svg", key_mode, "old key"), ("puzzle.svg", puzzle_mode, "old puzzle")]
+  }
 }
 
 test "whatever fails, a key is never left beside another puzzle" with scenarios {
