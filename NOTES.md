@@ -21,4 +21,4 @@
 - Another route through a word's own squares counts as a second answer, unless it's just a palindrome read from its tail.
 - Every word of three letters or more bends, unless 30 tries find no such layout, as in a shape that's one row. Then any number of them may be straight.
 - The number of marked heads is rounded up, so there's always one.
-- A run replaces puzzle.svg and key.svg in its folder. If it can't make a puzzle, it leaves them alone. A save that fails may leave a puzzle with no key.
+- A run replaces puzzle.svg and key.svg in its folder. They keep their permissions. If it can't make a puzzle, if there's no room for both new sheets beside the old, or if either is read-only or a link, it leaves them alone. A crash or a disk error while they're being swapped may leave a puzzle with no key.

@@ -38,6 +38,6 @@ Every square belongs to exactly one word, and each chosen word is in the answer 
 - That lists, drawings and options are read rightly, and that the printed squares stand where `--shape`, `--size` or `--drawing` put them.
 - That the SVG files show that puzzle and its answer. Tests read both back for every shape, size and level, and for several lists and seeds. They solve the printed grid from the printed list with a separate solver, and check the marked heads, each caterpillar's letters, line, face and color, and its dot in the list.
 - That a seed makes the same sheets again, and how many heads are marked.
-- That each sheet is saved under its own name, and that a failed save, or two runs at once, never leaves a key beside another puzzle.
+- That each sheet is saved under its own name, and that a failed save, or two runs at once, never leaves a key beside another puzzle. A full disk or a read-only sheet leaves both old sheets as they were.
 
 Nothing checks the decoration (the backdrop, stalks and legs), or how wide a text is in your font.

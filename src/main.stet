@@ -1,5 +1,6 @@
 // caterpillars WORDS --out FOLDER
 import cli
+import file_changes
 import io
 import system
 import ./key
@@ -113,13 +114,21 @@ fn explain(refusal: Refusal, letter_count: Int, square_count: Int) -> Text {
   "can't fill {square_count.with_noun("square", "squares")}: {reason}"
 }
 
-// The old key goes first and the new one comes last, so a key is never left beside another puzzle.
-fn save(folder: Path, puzzle_svg: Str, key_svg: Str) {
-  io.make_folders(folder)
-  _lock = io.lock("{folder}/")
-  io.remove("{folder}/key.svg")
-  io.save("{folder}/puzzle.svg", puzzle_svg)
-  io.save("{folder}/key.svg", key_svg)
+// Both sheets are written before either is replaced, so a full disk costs nothing. Then the old key
+// goes first and the new one comes last, so a key is never left beside another puzzle.
+fn save(path: Path, puzzle_svg: Str, key_svg: Str) {
+  folder = io.Folder.open_or_create(path)
+  _lock = folder.lock()
+  options = file_changes.SaveOptions { mode: 0o666 }
+
+  // A batch's file takes its place when the batch's closure returns.
+  file_changes.save_many((edit last) => {
+    last.stage(folder, "key.svg", options, add => add(key_svg))
+    file_changes.save_many((edit first) => {
+      first.stage(folder, "puzzle.svg", options, add => add(puzzle_svg))
+      folder.remove("key.svg")
+    })
+  })
 }
 
 fn run(options: Options) {
