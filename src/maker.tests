@@ -46,6 +46,13 @@ test "a narrow shape gets straight words" {
   _ = expect_fair("ant, moth", grid_of("#######").keys(), each(Level.all))
 }
 
+test "eight eggs of six squares are filled from a list with eight words of six letters" {
+  animals = "badger,beaver,donkey,ferret,jaguar,lizard,monkey,parrot,"
+    + "bear,crab,deer,duck,camel,eagle,horse,koala,buffalo,cheetah,elephant,flamingo"
+  eggs = grid_of("###.###.###.### ###.###.###.### . ###.###.###.### ###.###.###.###").keys()
+  expect_bends(expect_fair(animals, eggs, each(Level.all), each(1..4)))
+}
+
 test "each drawing of 3 by 3 is filled if it can be, and by bending words if it can be" {
   set_time_limit(120s)
   list = "ox, fly, crab, snipe"  // No letter is repeated, so every layout is fair.
