@@ -53,6 +53,38 @@ test "eight eggs of six squares are filled from a list with eight words of six l
   expect_bends(expect_fair(animals, eggs, each(Level.all), each(1..4)))
 }
 
+// No two of these words share a letter, so every layout of them is fair.
+fn words_of_lengths(lengths: [Int]) -> Text {
+  var list = "", code = 0x4e00
+  for length in lengths {
+    for _ in 0..length {
+      list.push_char(Char.of(u32(code)) else panic("these are Chinese characters"))
+      code += 1
+    }
+
+    list.add(",")
+  }
+
+  list
+}
+
+test "a drawing in pieces is filled if its own words are on the list, whatever else is" {
+  (piece_count, spare_count) = (each(2, 4, 8, 12), each(0, 5, 60))
+  var rng = random.new(each(0..10)), squares = List<Square>(), lengths = List<Int>()
+  for piece in 0..piece_count {
+    own = List.filled_by(rng.between(1, 2), _ => rng.between(3, 8))
+    lengths.extend(own)
+
+    // The piece is two squares wide, so its words can zigzag down it.
+    for at in 0..own.sum() {
+      squares.push(Square { row: at / 2, column: 3 * piece + at % 2 })
+    }
+  }
+
+  for _ in 0..spare_count { lengths.push(rng.between(3, 10)) }
+  _ = expect_fair(words_of_lengths(lengths), squares, :easy)
+}
+
 test "each drawing of 3 by 3 is filled if it can be, and by bending words if it can be" {
   set_time_limit(120s)
   list = "ox, fly, crab, snipe"  // No letter is repeated, so every layout is fair.
