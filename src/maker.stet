@@ -1,9 +1,9 @@
 // Makes a puzzle: picks words, winds them, and reroutes them until the grid is fair.
 import random { Rng }
 import ./effort { Effort, OutOfEffort }
-import ./picking { can_fill, first_clash, pick }
+import ./picking { can_fill, first_clash, pick_for_pieces }
 import ./puzzles { Level, Puzzle, Verdict, examine }
-import ./squares { Square }
+import ./squares { Square, pieces_of }
 import ./trails { Trail, all_bend, has_only }
 import ./winding { wind }
 import ./words { Word, are_among }
@@ -29,17 +29,21 @@ pub fn make(words: [Word], squares: [Square], level: Level, seed: Int) -> Puzzle
   claim if succeeds { are_among(result.words, words) }
 
   // A word is left straight only after 30 tries have found no layout in which they all bend.
-  claim if succeeds { all_bend(result.answer) or pick.calls.size > 30 }
+  claim if succeeds { all_bend(result.answer) or pick_for_pieces.calls.size > 30 }
 
   if words.sum(word => word.letters.size) < squares.size { fail Refusal.too_few_letters }
   if not can_fill(words, squares.size) { fail Refusal.no_exact_fit }
+
+  // A small piece has the fewest choices, so it goes first.
+  var piece_sizes: List<Size> = pieces_of(squares, Set.of(squares)).map(piece => piece.size)
+  piece_sizes.sort()
   var rng = random.new(seed), shuffled = copy words, has_picked = false
   for number in 0..attempts {
     // Nested words make good decoys, but some lists work only without them, such as SUN, FLOWER and
     // SUNFLOWER. So every other attempt leaves them out.
     allows_nesting = level is not :easy and number % 2 == 0
     rng.shuffle(edit shuffled)
-    picked = pick(shuffled, squares.size, allows_nesting) else continue
+    picked = pick_for_pieces(shuffled, piece_sizes, allows_nesting) else continue
     has_picked = true
     var attempt = Attempt {
       squares,

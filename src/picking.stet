@@ -1,5 +1,5 @@
 // Picks words whose lengths fill a shape.
-import ./words { Word }
+import ./words { Word, are_among }
 
 // Says whether some of the words have exactly this many letters between them.
 pub fn can_fill(words: [Word], square_count: Size) -> Bool {
@@ -14,9 +14,32 @@ pub fn can_fill(words: [Word], square_count: Size) -> Bool {
   reached[square_count]
 }
 
+// No word can cross a gap, so each piece of a shape needs words that fill just that piece. If the
+// earlier pieces leave none for one, it picks for the whole, which the winder may yet share out.
+pub fn pick_for_pieces(words: [Word], sizes: [Size], allows_nesting: Bool) -> List<Word>? {
+  claim if result is some(picked) {
+    picked.sum(word => word.letters.size) == sizes.sum() and are_among(picked, words)
+  }
+
+  var picked = List<Word>()
+  for size in sizes {
+    own = pick(words, size, allows_nesting, picked)
+      else return pick(words, sizes.sum(), allows_nesting)
+    picked.append(own)
+  }
+
+  picked
+}
+
 // Favors the earlier words, so shuffle them first. Where words clash, it may miss a choice that
 // another order would find. With `allows_nesting`, one word may hold another, as PLANT holds ANT.
-pub fn pick(words: [Word], square_count: Size, allows_nesting: Bool) -> List<Word>? {
+// It passes over the words that are `taken`, and any that clash with them.
+fn pick(
+  words: [Word],
+  square_count: Size,
+  allows_nesting: Bool,
+  taken: [Word] = [],
+) -> List<Word>? {
   claim if result is some(picked) {
     picked.sum(word => word.letters.size) == square_count
       and every word in picked { words.has(word) }
@@ -30,6 +53,8 @@ pub fn pick(words: [Word], square_count: Size, allows_nesting: Bool) -> List<Wor
     invariant choices.size == square_count + 1 and are_choices(words, choices)
 
     if choices[square_count] is not none { break }
+    if word.letters.size > square_count { continue }
+    if taken.any(other => clash(word, other, allows_nesting)) { continue }
     for total in reverse word.letters.size..square_count + 1 {
       if choices[total] is not none { continue }
       others = choices[total - word.letters.size] else continue

@@ -15,3 +15,23 @@ pub fn Square.neighbors(self) -> [Square; 4] {
 
   [@moved(-1, 0), @moved(0, 1), @moved(1, 0), @moved(0, -1)]
 }
+
+// Groups the region's free squares by which are joined to which.
+pub fn pieces_of(region: [Square], free: Set<Square>) -> List<List<Square>> {
+  var pieces = List<List<Square>>(), unseen = copy free
+  for first in region {
+    if not unseen.swap_remove(first) { continue }
+    var piece: List<Square> = [first], explored = 0
+    while explored < piece.size {
+      for next in piece[explored].neighbors() {
+        if unseen.swap_remove(next) { piece.push(next) }
+      }
+
+      explored += 1
+    }
+
+    pieces.push(piece)
+  }
+
+  pieces
+}

@@ -2,7 +2,7 @@
 import random { Rng }
 import ./effort { Effort }
 import ./picking { can_fill }
-import ./squares { Square }
+import ./squares { Square, pieces_of }
 import ./trails { Trail, all_bend, bends, has_only }
 import ./words { Word }
 
@@ -105,25 +105,7 @@ fn Winder.exits(self, square: Square, path: [Square]) -> Int {
   square.neighbors().count(next => @free.has(next) and not path.has(next))
 }
 
-// Groups the free squares by which are joined to which.
-fn Winder.pockets(self) -> List<List<Square>> {
-  var pockets = List<List<Square>>(), unseen = copy @free
-  for first in @region {
-    if not unseen.swap_remove(first) { continue }
-    var pocket: List<Square> = [first], explored = 0
-    while explored < pocket.size {
-      for next in pocket[explored].neighbors() {
-        if unseen.swap_remove(next) { pocket.push(next) }
-      }
-
-      explored += 1
-    }
-
-    pockets.push(pocket)
-  }
-
-  pockets
-}
+fn Winder.pockets(self) -> List<List<Square>> { pieces_of(@region, @free) }
 
 fn is_straight(path: [Square]) -> Bool {
   claim result == not bends(path)
