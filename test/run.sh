@@ -53,6 +53,11 @@ awk 'BEGIN {
 expect_exit 0 "$PROGRAM" many --out big --drawing poster --level hard --seed 1
 expect_text out 'in 900 squares'
 
+# Short words leave hundreds of false trails on an easy poster, which all have to be rerouted.
+awk 'NR <= 1000 { print substr($0, 1, 3 + NR % 3) }' many > short
+expect_exit 0 "$PROGRAM" short --out big --drawing poster --seed 1
+expect_text out 'in 900 squares'
+
 # Words that can be read almost anywhere are given up on.
 awk 'BEGIN { for (count = 0; count < 45; count++) { word = word "a"; print word } }' > hopeless
 expect_exit 1 "$PROGRAM" hopeless --out none --drawing poster --level medium --seed 1
