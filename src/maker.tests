@@ -130,3 +130,17 @@ test "each large picture can be filled by words of one length, or by very long o
     + "parasaurolophus,apatosaurus"
   expect_bends(expect_fair(each(fours, dinosaurs), each(Picture.all).shape(:large).squares, :easy))
 }
+
+test "an easy poster is filled with bending words, however many false trails it starts with" {
+  set_time_limit(120s)
+  (side, longest) = each((22, 4), (26, 5))
+  var rng = random.new(each(1..3)), list = ""
+  for _ in 0..1000 {
+    for _ in 0..rng.between(3, longest) { list.push("eeettaaooiinnsshrdlcumwfgypb"[rng.below(28)]) }
+
+    list.add(",")
+  }
+
+  poster = List.filled_by(side * side, at => Square { row: at / side, column: at % side })
+  expect_bends(make(parse_list(list), poster, :easy, 1))
+}
