@@ -78,7 +78,7 @@ fn Attempt.run(edit self, words: [Word]) -> Puzzle? {
   claim if succeeds and @must_bend and result is some(puzzle) { all_bend(puzzle.answer) }
 
   var answer = try wind(@squares, words, @must_bend, edit @rng, edit @effort)
-  var proposal = copy answer, flaws = List<Trail>()
+  var proposal = copy answer, flaws = List<Trail>(), goal: Int? = none
   loop {
     invariant has_only(answer, words) and has_only(proposal, words)
     invariant if @must_bend { all_bend(answer) and all_bend(proposal) }
@@ -91,6 +91,10 @@ fn Attempt.run(edit self, words: [Word]) -> Puzzle? {
       }
     }
 
+    // A poster starts with hundreds of flaws, so a try gets fresh effort each time it halves them.
+    is_halved = goal is some(most) and flaws.size <= most
+    if is_halved { @effort = effort_for(@squares.size) }
+    if is_halved or goal is none { goal = flaws.size / 2 }
     proposal = @rerouted(answer, flaws[@rng.below(flaws.size)])
   }
 }
