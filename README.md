@@ -18,10 +18,10 @@ Words are parted by commas, tabs or line breaks, and a line that begins with `#`
 | `--title` | The heading of both sheets |
 | `--seed` | With the same words and options, makes the sheet that has this seed at its foot again |
 
-It exits with 1 if it can't make a puzzle of the words, 2 for bad input, and 3 if it can't save. A built-in shape usually takes well under a second, and a drawing of 50 by 50 takes 5 to 20 seconds. Giving up takes longer.
+It exits with 1 if it can't make a puzzle of the words, 2 for bad input, and 3 if it can't save. A built-in shape usually takes well under a second, and a drawing of 50 by 50 takes 5 to 20 seconds. Giving up takes longer, and on a large drawing it can take minutes.
 
 ## What's proved
-These hold for every puzzle that it makes. The proofs start from the list and the shape as they were read, and stop at the puzzle that's handed over to be drawn.
+These hold for every puzzle that it makes. The proofs start from the list and the shape as they were read, and stop at the puzzle that's handed over to be drawn. Letters of different alphabets count as different, even if they look alike.
 - There's only one way to cover the grid with the sheet's words, even if you ignore the heads or use a word twice. A palindrome that's read from its other end is the same caterpillar.
 - On an easy sheet, no word of the sheet's list can be spelled anywhere but in its right place.
 - The puzzle has only words from the list, and has the level that you asked for.
@@ -34,7 +34,8 @@ These hold for every puzzle that it makes. The proofs start from the list and th
 Every square belongs to exactly one word, and each chosen word is in the answer once, through side-by-side squares. The check is proved to let nothing else through. If it ever failed, the command would crash and save nothing.
 
 ## What's only tested
-- That it finds a puzzle at all. The search is random and limited, so it may give up where one exists. On every drawing of 3 by 3, with one list, it fills the shape and bends the words whenever a slow search can.
+- That it finds a puzzle at all. The search is random and limited, so it may give up where one exists. On every drawing of 3 by 3, with one list, it fills the shape and bends the words whenever a slow search can. It also fills drawings of up to 12 pieces that were built from known answers, and easy posters of short words.
+- That a hard sheet has false trails.
 - That lists, drawings and options are read rightly, and that the printed squares stand where `--shape`, `--size` or `--drawing` put them.
 - That the SVG files show that puzzle and its answer. Tests read both back for every shape, size and level, and for several lists and seeds. They solve the printed grid from the printed list with a separate solver, and check the marked heads, each caterpillar's letters, line, face and color, and its dot in the list.
 - That a seed makes the same sheets again, and how many heads are marked.
