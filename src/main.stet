@@ -8,7 +8,7 @@ import ./maker { Refusal, is_as_asked }
 import ./puzzles { Level, Puzzle }
 import ./shapes { Picture, Scale, Shape }
 import ./sheet
-import ./words { Word, are_among, parse_list }
+import ./words { Word, are_among, left_out, parse_list }
 
 // Only `save` changes a file.
 claim never uses files except [io.reader_or_stdin, io.Reader.read_all, save]
@@ -147,6 +147,10 @@ fn run(options: Options) {
   key_svg = key.draw(puzzle, shape, options.title, footer)
   save(options.out.path(), puzzle_svg, key_svg) catch e { fail Failure.not_saved("{e}") }
   Console.print("Saved puzzle.svg and key.svg: {footer}")
+  unused = left_out(list, puzzle.words)
+  if not unused.is_empty() {
+    Console.print("Left out: {unused.map(word => word.label).join(", ")}")
+  }
 }
 
 fn report_error(exit_code: u8, message: Str) -> u8 {

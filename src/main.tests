@@ -32,7 +32,7 @@ test "it takes the largest size that the words fill, unless it's told one" with 
 test "the seed that's printed makes the same sheet again" with scenarios {
   with_tool(() => {
     report = run_command("garden -o first --shape heart").stdout
-    seed = report.words().last() else panic("nothing was printed")
+    seed = report.lines()[0].words().last() else panic("nothing was printed")
     expect run_command("garden -o again --shape heart --seed {seed}").stdout == report
     expect read_file("first/puzzle.svg") is some(svg) and read_file("again/puzzle.svg") == svg
     expect read_file("first/key.svg") is some(answers) and read_file("again/key.svg") == answers
@@ -96,10 +96,36 @@ fn print_sheets(arguments: Str, level: Level, seed: Int, input: Str = "") -> (Pr
     "{arguments} -o out --level {level.name} --seed {seed}",
     input: input,
   ).exit_code == 0
+  saved_sheets(level)
+}
+
+fn saved_sheets(level: Level) -> (Printed, Printed) {
   puzzle = read_sheet(read_file("out/puzzle.svg") else panic("no puzzle"))
   answers = read_sheet(read_file("out/key.svg") else panic("no key"))
   expect_fair_pair(puzzle, answers, level is :easy)
   (puzzle, answers)
+}
+
+// Returns the words of the saved sheets, in alphabetical order.
+fn saved_words(level: Level) -> List<Text> { saved_sheets(level).0.list.map(entry => entry.label) }
+
+test "the words that aren't on the sheet are named once, as printed, in the list's order"
+    with scenarios {
+  with_tool(() => {
+    write_file("box", "####\n####\n")
+    given = "stag  beetle, ant, moth, Stagbeetle, bird's-nest, snail, Moth, aran\u{303}as"
+    expect run_command("- -o out --drawing box --seed 1", input: given).stdout.lines() == [
+      "Saved puzzle.svg and key.svg: 2 words in 8 squares, easy, seed 1",
+      "Left out: STAG BEETLE, MOTH, BIRD'S-NEST, ARAÑAS",
+    ]
+    expect saved_words(:easy) == ["ANT", "SNAIL"]
+    for name in ["puzzle", "key"] {
+      expect read_file("out/{name}.svg") is some(svg) and not svg.contains("MOTH")
+    }
+
+    expect run_command("- -o out --drawing box --seed 1", input: "ant, snail, Ant").stdout
+      == "Saved puzzle.svg and key.svg: 2 words in 8 squares, easy, seed 1\n"
+  })
 }
 
 test "the printed puzzle has one answer, which the key and the heads show" with scenarios {

@@ -51,6 +51,18 @@ pub fn parse_list(text: Str) -> List<Word> {
   words
 }
 
+// Returns the words of the list that weren't used, in the list's order.
+pub fn left_out(list: [Word], used: [Word]) -> List<Word> {
+  claim result == list.filter(word => not used.has(word))
+
+  // No word goes missing in silence, and none is named that's on the sheet or was never given.
+  claim every word in list { result.has(word) != used.has(word) }
+  claim are_among(result, list)
+
+  on_sheet = Set.of(used)
+  list.filter(word => not on_sheet.has(word))
+}
+
 // Spreadsheets and word processors have other line breaks than LF. Word.parse would take one for a
 // space, and so join two words into one that was never given.
 fn lines_of(text: Str) -> List<Str> {
