@@ -1,5 +1,7 @@
 // These tests run the real main on a simulated machine.
+import codec
 import file_details
+import sha256
 import system { FakeDisk }
 import server/scenarios {
   CommandResult, check_concurrent, main_host, read_file, run_command, write_file,
@@ -39,6 +41,22 @@ test "the seed that's printed makes the same sheet again" with scenarios {
     for name in ["puzzle", "key"] {
       expect read_file("first/{name}.svg") is some(saved) and saved.contains(", easy, seed {seed}<")
     }
+  })
+}
+
+// These digests are of files that were saved before there were stars or fitted shapes.
+test "a seed from an earlier version makes the same two files" with scenarios {
+  (arguments, digest) = each(
+    ("--level easy --seed 1", "23af70bec7d934af"),
+    ("--shape heart --size small --level medium --seed 2", "184d92ef63fb3dcc"),
+    ("--shape apple --size medium --level hard --seed 3", "e53787420c686b83"),
+    ("--drawing eggs --seed 4", "70f3e748f3ac3b9d"),
+  )
+  with_tool(() => {
+    write_file("eggs", "###.####.#####\n###.####.#####\n")
+    expect run_command("garden -o out {arguments}").exit_code == 0
+    both = ["puzzle", "key"].map(name => read_file("out/{name}.svg") else panic("it wasn't saved"))
+    expect codec.hex(sha256.sha256(both.join(""))).starts_with(digest)
   })
 }
 
