@@ -31,6 +31,9 @@ pub fn trail(text: Str, places: Str) -> Trail {
 
 pub const garden: Str = embed "../examples/garden.txt"
 
+pub const months = "January, February, March, April, May, June, July, August, September, October, "
+  + "November, December"
+
 pub fn sample(level: Level, seed: Int = 1) -> (Puzzle, Shape) {
   shape = Picture.leaf.shape(:medium)
   (make(parse_list(garden), shape.squares, level, seed), shape)

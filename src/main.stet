@@ -8,7 +8,7 @@ import ./maker { Refusal, is_as_asked }
 import ./puzzles { Level, Puzzle }
 import ./shapes { Picture, Scale, Shape }
 import ./sheet
-import ./words { Word, are_among, left_out, parse_list }
+import ./words { Word, are_among, left_out, letter_count, parse_list }
 
 // Only `save` changes a file.
 claim never uses files except [io.reader_or_stdin, io.Reader.read_all, save]
@@ -88,10 +88,13 @@ fn fill_first(choices: [Shape], list: [Word], level: Level, seed: Int) -> (Puzzl
       and are_among(puzzle.words, list)
   }
 
+  starred = list.filter(word => word.is_starred)
   var message = ""
   for shape in choices {
-    puzzle = maker.make(list, shape.squares, level, seed) catch refusal {
-      message = explain(refusal, list.sum(word => word.letters.size), shape.squares.size)
+    puzzle = maker.make(list, shape.squares, level, seed, starred) catch refusal {
+      // That a smaller shape can't hold the starred words says less than why a larger one failed.
+      if refusal is :too_many_needed(_) and not message.is_empty() { continue }
+      message = explain(refusal, letter_count(list), shape.squares.size)
       continue
     }
 
@@ -101,11 +104,16 @@ fn fill_first(choices: [Shape], list: [Word], level: Level, seed: Int) -> (Puzzl
   fail Failure.no_puzzle(message)
 }
 
-fn explain(refusal: Refusal, letter_count: Int, square_count: Int) -> Text {
+fn explain(refusal: Refusal, letters: Int, square_count: Int) -> Text {
   reason: Text = match refusal {
+    :too_many_needed(starred) =>
+      "the starred words have {starred} letters. Star fewer, or use a larger shape"
     :too_few_letters =>
-      "the words have only {letter_count.with_noun("letter", "letters")}. Add some more"
+      "the words have only {letters.with_noun("letter", "letters")}. Add some more"
     :no_exact_fit => "no choice of the words has just that many letters. Add some of other lengths"
+    :no_fit_around_needed(left) =>
+      "the starred words leave {left}, and no choice of the others has just that many letters. "
+        + "Add some of other lengths"
     :words_clash(outer, inner) =>
       "{inner} can be read in {outer}, so they can't share this sheet. Add more words"
     :no_layout => "no fair layout was found. Try other words, another shape or another seed"

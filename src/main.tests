@@ -6,7 +6,7 @@ import system { FakeDisk }
 import server/scenarios {
   CommandResult, check_concurrent, main_host, read_file, run_command, write_file,
 }
-import ./helpers { garden }
+import ./helpers { garden, months }
 import ./printed { Printed, expect_fair_pair, read_sheet }
 
 fn with_tool(scene: fn()) {
@@ -143,6 +143,62 @@ test "the words that aren't on the sheet are named once, as printed, in the list
 
     expect run_command("- -o out --drawing box --seed 1", input: "ant, snail, Ant").stdout
       == "Saved puzzle.svg and key.svg: 2 words in 8 squares, easy, seed 1\n"
+  })
+}
+
+test "starred words are on both sheets, and their stars aren't" with scenarios {
+  (box, given, seed, report, used) = each(
+    (
+      "####\n####\n####\n",
+      "snail, moth, ant, *spider, ladybug, bee, Moth, stag beetle\n",
+      4,
+      "3 words in 12 squares, easy, seed 4\nLeft out: SNAIL, MOTH, LADYBUG, STAG BEETLE\n",
+      "ANT BEE SPIDER",
+    ),
+    (
+      "####\n####\n",
+      "worm, plant, ant, bee, snail\n* Ant\n",
+      5,
+      "2 words in 8 squares, easy, seed 5\nLeft out: WORM, PLANT, BEE\n",
+      "ANT SNAIL",
+    ),
+  )
+  with_tool(() => {
+    write_file("box", box)
+    expect run_command("- -o out --drawing box --seed {seed}", input: given)
+      == CommandResult { stdout: "Saved puzzle.svg and key.svg: {report}" }
+    expect saved_words(:easy).join(" ") == used
+    for name in ["puzzle", "key"] {
+      expect read_file("out/{name}.svg") is some(svg) and not svg.contains("*")
+    }
+  })
+}
+
+test "if the starred words don't fit, it gives the numbers and saves nothing" with scenarios {
+  with_tool(() => {
+    given = "*{months.replace(", ", "\n*")}\nspring, summer\n"
+    expect run_command("- -o out --size small --seed 8", input: given) == refusal(
+      1,
+      "can't fill 48 squares: the starred words have 74 letters. Star fewer, or use a larger shape",
+    )
+    write_file("box", "####\n####\n")
+    expect run_command("- -o out --drawing box", input: "*spider, ant, snail") == refusal(
+      1,
+      "can't fill 8 squares: the starred words leave 2, and no choice of the others has just that many letters. Add some of other lengths",
+    )
+    expect run_command("- -o out", input: "ant, **bee")
+      == refusal(2, `line 1 of the word list: "**bee" isn't made of letters`)
+    expect read_file("out/puzzle.svg") is none and read_file("out/key.svg") is none
+  })
+}
+
+test "with no size, the reason that's given is for the last size that held the starred words"
+    with scenarios {
+  with_tool(() => {
+    expect run_command("- -o out", input: "*{"a".repeat(121)}, {"b".repeat(200)}").stderr
+      .contains("can't fill 120 squares: the starred words have 121 letters")
+    expect run_command("- -o out", input: "*{"a".repeat(80)}, {"b".repeat(250)}").stderr
+      .contains("can't fill 84 squares: the starred words leave 4,")
   })
 }
 

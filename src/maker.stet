@@ -6,14 +6,16 @@ import ./puzzles { Level, Puzzle, Verdict, examine }
 import ./squares { Square, pieces_of }
 import ./trails { Trail, all_bend, has_only }
 import ./winding { wind }
-import ./words { Word, are_among }
+import ./words { Word, are_among, left_out, letter_count }
 
 const attempts = 60
 const decoy_tries_per_word = 100
 
 pub type Refusal =
+  | too_many_needed(letters: Int)
   | too_few_letters
   | no_exact_fit
+  | no_fit_around_needed(squares_left: Int)
   | words_clash(outer: Text, inner: Text)
   | no_layout
 
@@ -21,8 +23,16 @@ pub spec fn is_as_asked(puzzle: Puzzle, squares: [Square], level: Level) -> Bool
   puzzle.level == level and every square: Square { puzzle.grid.has(square) == squares.has(square) }
 }
 
-pub fn make(words: [Word], squares: [Square], level: Level, seed: Int) -> Puzzle {
+// Uses all of the words that are `needed`, and as many of the others as it takes.
+pub fn make(
+  words: [Word],
+  squares: [Square],
+  level: Level,
+  seed: Int,
+  needed: [Word] = [],
+) -> Puzzle {
   require squares.size > 0
+  proved require are_among(needed, words)
   claim if succeeds { is_as_asked(result, squares, level) }
 
   // The sheet has only words that were given.
@@ -31,19 +41,25 @@ pub fn make(words: [Word], squares: [Square], level: Level, seed: Int) -> Puzzle
   // A word is left straight only after 30 tries have found no layout in which they all bend.
   claim if succeeds { all_bend(result.answer) or pick_for_pieces.calls.size > 30 }
 
-  if words.sum(word => word.letters.size) < squares.size { fail Refusal.too_few_letters }
-  if not can_fill(words, squares.size) { fail Refusal.no_exact_fit }
+  room = Size.of(squares.size - letter_count(needed))
+    else fail Refusal.too_many_needed(letter_count(needed))
+  if letter_count(words) < squares.size { fail Refusal.too_few_letters }
+  var spare = left_out(words, needed)
+  if not can_fill(spare, room) {
+    fail if needed.is_empty() { Refusal.no_exact_fit } else { Refusal.no_fit_around_needed(room) }
+  }
 
   // A small piece has the fewest choices, so it goes first.
   var piece_sizes: List<Size> = pieces_of(squares, Set.of(squares)).map(piece => piece.size)
   piece_sizes.sort()
-  var rng = random.new(seed), shuffled = copy words, has_picked = false
+  rooms: List<Size> = if needed.is_empty() { piece_sizes } else { [room] }
+  var rng = random.new(seed), has_picked = false
   for number in 0..attempts {
     // Nested words make good decoys, but some lists work only without them, such as SUN, FLOWER and
     // SUNFLOWER. So every other attempt leaves them out.
     allows_nesting = level is not :easy and number % 2 == 0
-    rng.shuffle(edit shuffled)
-    picked = pick_for_pieces(shuffled, piece_sizes, allows_nesting) else continue
+    rng.shuffle(edit spare)
+    picked = pick_for_pieces(needed, spare, rooms, allows_nesting) else continue
     has_picked = true
     var attempt = Attempt {
       squares,

@@ -3,9 +3,15 @@ import ./model
 import ./shapes { Picture, Scale }
 import ./words { parse_list }
 
+fn make_starred(list: Str, squares: [Square], level: Level, seed: Int = 1) -> Puzzle {
+  given = parse_list(list)
+  make(given, squares, level, seed, given.filter(word => word.is_starred))
+}
+
 fn expect_fair(list: Str, squares: [Square], level: Level, seed: Int = 1) -> Puzzle {
   given = parse_list(list)
-  puzzle = make(given, squares, level, seed)
+  puzzle = make_starred(list, squares, level, seed)
+  expect given.all(word => not word.is_starred or puzzle.words.has(word))
   solved = model.solve(puzzle.grid, puzzle.words.map(word => word.letters))
   expect solved.covering_count == 1
   expect level is not :easy or solved.trail_count == puzzle.words.size
@@ -143,4 +149,26 @@ test "an easy poster is filled with bending words, however many false trails it 
 
   poster = List.filled_by(side * side, at => Square { row: at / side, column: at % side })
   expect_bends(make(parse_list(list), poster, :easy, 1))
+}
+
+test "starred words are on the sheet, at every size and level" {
+  list = garden + "*chrysalis, *bud, *caterpillar, *dew, *plant"
+  expect_bends(expect_fair(list, Picture.heart.shape(each(Scale.all)).squares, each(Level.all)))
+}
+
+test "a word that can't share the sheet with a starred one is left out" {
+  (pair, level) = each(
+    ("ant, *plant", Level.easy),
+    ("plant, *ant", Level.easy),
+    ("flow, *wolf", Level.hard),
+    ("no, *noon", Level.medium),
+  )
+  box = grid_of("#### ####").keys()
+  puzzle = expect_fair("{pair}, ox, fly, crab, squid", box, level, each(1..9))
+  expect not puzzle.words.has(parse_list(pair)[0])
+}
+
+test "starred words may hold one another, unless the sheet is easy" {
+  box = grid_of("#### #### ####").keys()
+  _ = expect_fair("*sun, *venus, mars, moon", box, each(Level.medium, Level.hard), each(1..4))
 }

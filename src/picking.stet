@@ -16,15 +16,23 @@ pub fn can_fill(words: [Word], square_count: Size) -> Bool {
 
 // No word can cross a gap, so each piece of a shape needs words that fill just that piece. If the
 // earlier pieces leave none for one, it picks for the whole, which the winder may yet share out.
-pub fn pick_for_pieces(words: [Word], sizes: [Size], allows_nesting: Bool) -> List<Word>? {
+// `sizes` are the squares that the needed words leave, and the result begins with those words.
+pub fn pick_for_pieces(
+  needed: [Word],
+  spare: [Word],
+  sizes: [Size],
+  allows_nesting: Bool,
+) -> List<Word>? {
   claim if result is some(picked) {
-    picked.sum(word => word.letters.size) == sizes.sum() and are_among(picked, words)
+    picked.sum(word => word.letters.size) == needed.sum(word => word.letters.size) + sizes.sum()
+      and are_among(needed, picked)
+      and every word in picked { needed.has(word) or spare.has(word) }
   }
 
-  var picked = List<Word>()
+  var picked = copy needed
   for size in sizes {
-    own = pick(words, size, allows_nesting, picked)
-      else return pick(words, sizes.sum(), allows_nesting)
+    own = pick(spare, size, allows_nesting, picked)
+      else return needed + (try pick(spare, sizes.sum(), allows_nesting, needed))
     picked.append(own)
   }
 

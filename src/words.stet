@@ -3,8 +3,13 @@ import unicode
 
 const separators = ascii_set(",\t")
 
-// `label` is what the sheet's list shows, and `letters` is what goes in the squares.
-pub type Word { pub readonly label: Text, pub readonly letters: List<Char> } where letters.size > 0
+// `label` is what the sheet's list shows, and `letters` is what goes in the squares. A starred word
+// has to be on the sheet.
+pub type Word {
+  pub readonly label: Text,
+  pub readonly letters: List<Char>,
+  pub readonly is_starred: Bool,
+} where letters.size > 0
   // The squares hold what the list shows, without its spaces, hyphens and apostrophes.
   claim @letters == @label.char_list().filter(c => not takes_no_square(c))
 
@@ -19,13 +24,17 @@ pub spec fn are_among(chosen: [Word], given: [Word]) -> Bool {
 
 pub data NotAWord { line_number: Int, entry: Text }
 
-// Returns none unless the entry is made of letters, perhaps with spaces, hyphens or apostrophes.
+// Returns none unless the entry is made of letters, perhaps with spaces, hyphens or apostrophes,
+// and perhaps with a star before it.
 pub fn Word.parse(entry: Str) -> Word? {
-  label = unicode.nfc(unicode.upper(unicode.words(entry).join(" ")))
+  spelling = entry.strip_prefix("*") else entry
+  label = unicode.nfc(unicode.upper(unicode.words(spelling).join(" ")))
   letters = label.char_list().filter(c => c is not ' ' | '-' | '\'' | '’')
   if letters.is_empty() or not letters.all(is_visible_letter) { return none }
-  Word { label, letters }
+  Word { label, letters, is_starred: entry.starts_with("*") }
 }
+
+pub fn letter_count(words: [Word]) -> Int { words.sum(word => word.letters.size) }
 
 // Unicode counts a few blank fillers as letters.
 fn is_visible_letter(c: Char) -> Bool {
@@ -33,18 +42,21 @@ fn is_visible_letter(c: Char) -> Bool {
 }
 
 // Reads words that are parted by commas, tabs or line breaks, and skips lines that begin with #. Of
-// two entries with the same letters, it keeps the first.
+// two entries with the same letters, it keeps the first, which is starred if either is.
 pub fn parse_list(text: Str) -> List<Word> {
-  var words = List<Word>(), seen = Set<List<Char>>()
+  var words = List<Word>(), positions = Map<List<Char>, Int>()
   for index, line in lines_of(text) {
     if line.trim().starts_with("#") { continue }
     for part in line.split_in(separators) {
       entry = unicode.trim(part)
       if entry.is_empty() { continue }
       word = Word.parse(entry) else fail NotAWord { line_number: index + 1, entry }
-      if seen.has(word.letters) { continue }
-      seen.add(word.letters)
-      words.push(word)
+      if positions.get(word.letters) is some(at) {
+        if word.is_starred { words[at].is_starred = true }
+      } else {
+        positions[word.letters] = words.size
+        words.push(word)
+      }
     }
   }
 

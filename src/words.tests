@@ -55,3 +55,26 @@ test "anything but letters is refused, with its line" {
   entry = each("r2d2", "<b>", "--", "a\u{0}b", "a\u{3164}b", "🐛")
   expect parse_list("ant\n{entry}") fails NotAWord { line_number: 2, .. }
 }
+
+fn starred(text: Str) -> List<Text> {
+  parse_list(text).filter(word => word.is_starred).map(word => word.label)
+}
+
+test "a star before an entry marks it, and takes no square" {
+  text = "ant,{each("*", " * ", "*  \u{a0}")}sea horse\tbee\n*moth"
+  expect labels(text) == ["ANT", "SEA HORSE", "BEE", "MOTH"]
+  expect starred(text) == ["SEA HORSE", "MOTH"] and letter_count(parse_list(text)) == 18
+}
+
+test "a repeated word is starred if any of its entries is, and keeps its first spelling" {
+  text =
+    each("*lady bug, ant, ladybug", "lady bug, ant, *Ladybug, lady-bug", "*lady bug, ant, *ladybug")
+  expect labels(text) == ["LADY BUG", "ANT"] and starred(text) == ["LADY BUG"]
+}
+
+test "a star anywhere else, two stars or a star alone is refused" {
+  entry =
+    each("bee*", "b*ee", "sea *horse", "*bee*", "-*bee", "**bee", "* *bee", "*", "* -", "*#bee")
+  expect parse_list("ant\n{entry}, moth") fails NotAWord { line_number: 2, entry: shown }
+    and shown == entry
+}
