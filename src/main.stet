@@ -95,6 +95,7 @@ fn fill_first(choices: [Shape], list: [Word], level: Level, seed: Int) -> (Puzzl
       // That a smaller shape can't hold the starred words says less than why a larger one failed.
       if refusal is :too_many_needed(_) and not message.is_empty() { continue }
       message = explain(refusal, letter_count(list), shape.squares.size)
+      if refusal is :needed_compound(_, _) | :needed_nested(_, _) { break }  // No shape can help.
       continue
     }
 
@@ -108,6 +109,11 @@ fn explain(refusal: Refusal, letters: Int, square_count: Int) -> Text {
   reason: Text = match refusal {
     :too_many_needed(starred) =>
       "the starred words have {starred} letters. Star fewer, or use a larger shape"
+    :needed_compound(whole, parts) => "{whole} can also be read as {parts.join(" and ")}, so they can't share a sheet at any level. "
+      + "Take one off the list"
+    :needed_nested(outer, inner) =>
+      "{inner} can be read in {outer}, so they can't share an easy sheet. "
+        + "The medium level allows them"
     :too_few_letters =>
       "the words have only {letters.with_noun("letter", "letters")}. Add some more"
     :no_exact_fit => "no choice of the words has just that many letters. Add some of other lengths"

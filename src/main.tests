@@ -192,6 +192,32 @@ test "if the starred words don't fit, it gives the numbers and saves nothing" wi
   })
 }
 
+test "starred words that can't share a sheet are named, with a level that allows them if any does"
+    with scenarios {
+  level = each(Level.all)
+  with_tool(() => {
+    ending = "so they can't share a sheet at any level. Take one off the list"
+    for (given, reason) in [
+      ("*sun, *venus, *wolf, *flow", "WOLF can also be read as FLOW, {ending}"),
+      ("*no, *noon", "NOON can also be read as NO and NO, {ending}"),
+      ("*sun, *flower, *sunflower", "SUNFLOWER can also be read as SUN and FLOWER, {ending}"),
+    ] {
+      expect run_command("- -o out --level {level.name}", input: garden + given)
+        == refusal(1, "can't fill 120 squares: {reason}")
+    }
+
+    // The second list is also too short, but more words wouldn't help it.
+    for given in ["{garden}*sun, *venus", "*sun, *venus"] {
+      expect run_command("- -o out --size small", input: given) == refusal(
+        1,
+        "can't fill 48 squares: SUN can be read in VENUS, so they can't share an easy sheet. The medium level allows them",
+      )
+    }
+
+    expect read_file("out/puzzle.svg") is none and read_file("out/key.svg") is none
+  })
+}
+
 test "with no size, the reason that's given is for the last size that held the starred words"
     with scenarios {
   with_tool(() => {

@@ -1,7 +1,7 @@
 // Makes a puzzle: picks words, winds them, and reroutes them until the grid is fair.
 import random { Rng }
 import ./effort { Effort, OutOfEffort }
-import ./picking { can_fill, first_clash, pick_for_pieces }
+import ./picking { can_fill, first_clash, first_compound, pick_for_pieces }
 import ./puzzles { Level, Puzzle, Verdict, examine }
 import ./squares { Square, pieces_of }
 import ./trails { Trail, all_bend, has_only }
@@ -13,6 +13,8 @@ const decoy_tries_per_word = 100
 
 pub type Refusal =
   | too_many_needed(letters: Int)
+  | needed_compound(whole: Text, parts: List<Text>)
+  | needed_nested(outer: Text, inner: Text)
   | too_few_letters
   | no_exact_fit
   | no_fit_around_needed(squares_left: Int)
@@ -43,6 +45,7 @@ pub fn make(
 
   room = Size.of(squares.size - letter_count(needed))
     else fail Refusal.too_many_needed(letter_count(needed))
+  check_can_share(needed, level)
   if letter_count(words) < squares.size { fail Refusal.too_few_letters }
   var spare = left_out(words, needed)
   if not can_fill(spare, room) {
@@ -78,6 +81,17 @@ pub fn make(
   if has_picked { fail Refusal.no_layout }
   (outer, inner) = first_clash(words, level is not :easy) else panic("only a clash stops a pick")
   fail Refusal.words_clash(outer.label, inner.label)
+}
+
+// Words that no level allows come first, so that another level is only suggested if it can help.
+fn check_can_share(needed: [Word], level: Level) {
+  if first_compound(needed) is some((whole, parts)) {
+    fail Refusal.needed_compound(whole.label, parts.map(part => part.label))
+  }
+
+  if level is :easy and first_clash(needed, false) is some((outer, inner)) {
+    fail Refusal.needed_nested(outer.label, inner.label)
+  }
 }
 
 // Both the number of reroutes and the cost of judging each one grow with the shape.

@@ -92,6 +92,33 @@ pub fn first_clash(words: [Word], allows_nesting: Bool) -> (Word, Word)? {
   none
 }
 
+// Returns a word, and others that spell it end to end, each either way round, as NO and NO spell
+// NOON. They cover its squares wherever it goes, so no level allows them all on one sheet.
+pub fn first_compound(words: [Word]) -> (Word, List<Word>)? {
+  for whole in words {
+    if parts_of(whole, words) is some(parts) { return (whole, parts) }
+  }
+
+  none
+}
+
+fn parts_of(whole: Word, words: [Word]) -> List<Word>? {
+  // spellings[length] spells that many of the whole's first letters.
+  var spellings = List<List<Word>?>()
+  spellings.push([])
+  spellings.grow_by(whole.letters.size, none)
+  for start in 0..whole.letters.size {
+    before = spellings[start] else continue
+    for part in words {
+      end = start + part.letters.size
+      if end > whole.letters.size or spellings[end] is not none or part == whole { continue }
+      if holds(whole.letters[start..end], part.letters) { spellings[end] = before + [part] }
+    }
+  }
+
+  spellings[whole.letters.size]
+}
+
 // No route can part such words. WOLF and FLOW can always trade places, and ANT is a false trail
 // wherever PLANT goes.
 fn clash(a: Word, b: Word, allows_nesting: Bool) -> Bool {
