@@ -114,6 +114,8 @@ fn explain(refusal: Refusal, letters: Int, square_count: Int) -> Text {
     :needed_nested(outer, inner) =>
       "{inner} can be read in {outer}, so they can't share an easy sheet. "
         + "The medium level allows them"
+    :pieces_too_small =>
+      "the starred words don't fit in its separate pieces. Star fewer, or draw larger pieces"
     :too_few_letters =>
       "the words have only {letters.with_noun("letter", "letters")}. Add some more"
     :no_exact_fit => "no choice of the words has just that many letters. Add some of other lengths"

@@ -218,6 +218,31 @@ test "starred words that can't share a sheet are named, with a level that allows
   })
 }
 
+test "starred words go in separate pieces, or else it says that they can't" with scenarios {
+  with_tool(() => {
+    write_file("eggs", "###.###.###\n###.###.###\n")
+
+    // The pieces have squares enough for these, and more words wouldn't help.
+    for given in [
+      "*cricket",
+      "{garden}*cricket",
+      "*moth, *wasp, *flea, *tick",
+      "*moth, *wasp, *flea, *tick, ox",
+    ] {
+      expect run_command("- -o out --drawing eggs", input: given) == refusal(
+        1,
+        "can't fill 18 squares: the starred words don't fit in its separate pieces. Star fewer, or draw larger pieces",
+      )
+    }
+
+    expect read_file("out/puzzle.svg") is none
+    (puzzle, _) = print_sheets("- --drawing eggs", :easy, 1, "{garden}*dew, *spider, *moth, ox")
+    expect ["DEW", "SPIDER", "MOTH", "OX"].all(
+      label => puzzle.list.any(entry => entry.label == label)
+    )
+  })
+}
+
 test "with no size, the reason that's given is for the last size that held the starred words"
     with scenarios {
   with_tool(() => {

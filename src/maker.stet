@@ -3,6 +3,7 @@ import random { Rng }
 import ./effort { Effort, OutOfEffort }
 import ./picking { can_fill, first_clash, first_compound, pick_for_pieces }
 import ./puzzles { Level, Puzzle, Verdict, examine }
+import ./sharing { cannot_hold, rooms_left }
 import ./squares { Square, pieces_of }
 import ./trails { Trail, all_bend, has_only }
 import ./winding { wind }
@@ -15,6 +16,7 @@ pub type Refusal =
   | too_many_needed(letters: Int)
   | needed_compound(whole: Text, parts: List<Text>)
   | needed_nested(outer: Text, inner: Text)
+  | pieces_too_small
   | too_few_letters
   | no_exact_fit
   | no_fit_around_needed(squares_left: Int)
@@ -46,22 +48,21 @@ pub fn make(
   room = Size.of(squares.size - letter_count(needed))
     else fail Refusal.too_many_needed(letter_count(needed))
   check_can_share(needed, level)
+  piece_sizes: List<Size> = pieces_of(squares, Set.of(squares)).map(piece => piece.size)
+  if cannot_hold(piece_sizes, needed) { fail Refusal.pieces_too_small }
   if letter_count(words) < squares.size { fail Refusal.too_few_letters }
   var spare = left_out(words, needed)
   if not can_fill(spare, room) {
     fail if needed.is_empty() { Refusal.no_exact_fit } else { Refusal.no_fit_around_needed(room) }
   }
 
-  // A small piece has the fewest choices, so it goes first.
-  var piece_sizes: List<Size> = pieces_of(squares, Set.of(squares)).map(piece => piece.size)
-  piece_sizes.sort()
-  rooms: List<Size> = if needed.is_empty() { piece_sizes } else { [room] }
   var rng = random.new(seed), has_picked = false
   for number in 0..attempts {
     // Nested words make good decoys, but some lists work only without them, such as SUN, FLOWER and
     // SUNFLOWER. So every other attempt leaves them out.
     allows_nesting = level is not :easy and number % 2 == 0
     rng.shuffle(edit spare)
+    rooms = rooms_left(piece_sizes, needed, spare, edit rng)
     picked = pick_for_pieces(needed, spare, rooms, allows_nesting) else continue
     has_picked = true
     var attempt = Attempt {

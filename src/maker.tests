@@ -74,7 +74,8 @@ fn words_of_lengths(lengths: [Int]) -> Text {
   list
 }
 
-test "a drawing in pieces is filled if its own words are on the list, whatever else is" {
+test "a drawing in pieces is filled if its own words are on the list, whatever else is, starred or not" {
+  set_time_limit(120s)
   (piece_count, spare_count) = (each(2, 4, 8, 12), each(0, 5, 60))
   var rng = random.new(each(0..10)), squares = List<Square>(), lengths = List<Int>()
   for piece in 0..piece_count {
@@ -87,8 +88,15 @@ test "a drawing in pieces is filled if its own words are on the list, whatever e
     }
   }
 
+  own_count = lengths.size
   for _ in 0..spare_count { lengths.push(rng.between(3, 10)) }
-  _ = expect_fair(words_of_lengths(lengths), squares, :easy)
+  var entries = words_of_lengths(lengths).split(',').map(entry => "{entry}")
+  share_starred = each(0.0, 0.3, 0.7, 1.0)
+  for edit entry in entries[..own_count] {
+    if rng.chance(share_starred) { entry.insert(0, "*") }
+  }
+
+  _ = expect_fair(entries.join(","), squares, :easy)
 }
 
 test "each drawing of 3 by 3 is filled if it can be, and by bending words if it can be" {
@@ -171,4 +179,9 @@ test "a word that can't share the sheet with a starred one is left out" {
 test "starred words may hold one another, unless the sheet is easy" {
   box = grid_of("#### #### ####").keys()
   _ = expect_fair("*sun, *venus, mars, moon", box, each(Level.medium, Level.hard), each(1..4))
+}
+
+test "a starred word is tried in each piece, since not every piece has a path for it" {
+  tee_and_box = grid_of("###.## .#..##").keys()
+  expect_bends(expect_fair("*moth, *i, crab, elk", tee_and_box, :easy, each(1..9)))
 }
