@@ -73,3 +73,15 @@ test "a picture keeps its stalk or its feelers, and they're joined to it" {
     slants == expected and shape.stalks.all(stalk => is_joined(stalk, shape))
   })
 }
+
+test "all but the leaf are the same left and right, but for an odd square" {
+  expect_of_all((name, count, shape) => {
+    columns = shape.squares.map(square => square.column).sorted()
+    filled = Set.of(shape.squares)
+    unmatched = shape.squares.count(square => {
+      not filled.has(Square { ..square, column: columns[0] + columns[count - 1] - square.column })
+    })
+
+    name == "leaf" or unmatched == count % 2
+  })
+}
