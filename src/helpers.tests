@@ -31,6 +31,9 @@ pub fn trail(text: Str, places: Str) -> Trail {
 
 pub const garden: Str = embed "../examples/garden.txt"
 
+pub const days = "Monday, Tuesday, Wednesday, Thursday, Friday, Saturday, Sunday"
+pub const planets = "Mercury, Venus, Earth, Mars, Jupiter, Saturn, Uranus, Neptune"
+
 pub const months = "January, February, March, April, May, June, July, August, September, October, "
   + "November, December"
 

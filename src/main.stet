@@ -3,6 +3,7 @@ import cli
 import file_changes
 import io
 import system
+import ./fitting { FitCount, fewest_squares, most_squares }
 import ./key
 import ./maker { Refusal, is_as_asked }
 import ./puzzles { Level, Puzzle }
@@ -22,13 +23,23 @@ claim before save(_, puzzle_svg, key_svg) {
   }
 }
 
-// Fills a shape with bending words, for a reader to outline.
+table Sizing | scale: Scale? {
+  small      | Scale.small
+  medium     | Scale.medium
+  large      | Scale.large
+  fit        | none
+}
+
+// Fills a shape with bending words, for a reader to outline. Put a * before a word that has to be
+// on the sheet. Any words that are left out are named.
 data Options {
   words: cli.FileOrDash,  // a file of words, parted by commas, tabs or lines, or - for stdin
   out: cli.File,          // the folder to save the sheets in
   shape: Picture?,        // (default: leaf)
-  size: Scale?,           // 48, 84 or 120 squares (default: the largest that the words fill)
-  drawing: cli.File?,     // a shape of your own, as text with a # for each square
+  // 48, 84 or 120 squares, or fit to use every word of a list of 30 to 300 letters
+  // (default: the largest of the three that the words fill)
+  size: Sizing?,
+  drawing: cli.File?,  // a shape of your own, as text with a # for each square
   level: Level = :easy,
   title: Text = "Caterpillars Made of Words",
   seed: Int?,  // make the sheet that has this seed at its foot again (default: a new one)
@@ -74,10 +85,21 @@ fn read_drawing(path: Path) -> Shape {
 }
 
 // Returns the shapes to try, best first.
-fn shapes_for(options: Options) -> List<Shape> {
+fn shapes_for(options: Options, letters: Int) -> List<Shape> {
+  claim if succeeds and options.size is some(:fit) {
+    every shape in result { shape.is_fitted }
+  }
+
   if options.drawing is some(file) { return [read_drawing(file.path())] }
   picture = options.shape else Picture.leaf
-  if options.size is some(scale) { return [picture.shape(scale)] }
+  if options.size is some(size) {
+    if size.scale is some(scale) { return [picture.shape(scale)] }
+    count = FitCount.of(letters) else fail Failure.no_puzzle(
+      "a fitted shape takes {fewest_squares} to {most_squares} letters, and the words have {letters}"
+    )
+    return [picture.fitted(count)]
+  }
+
   Scale.all.reversed().map(scale => picture.shape(scale))
 }
 
@@ -91,7 +113,8 @@ fn fill_first(choices: [Shape], list: [Word], level: Level, seed: Int) -> (Puzzl
   starred = list.filter(word => word.is_starred)
   var message = ""
   for shape in choices {
-    puzzle = maker.make(list, shape.squares, level, seed, starred) catch refusal {
+    needed = if shape.is_fitted { list } else { starred[..] }
+    puzzle = maker.make(list, shape.squares, level, seed, needed) catch refusal {
       // That a smaller shape can't hold the starred words says less than why a larger one failed.
       if refusal is :too_many_needed(_) and not message.is_empty() { continue }
       message = explain(refusal, letter_count(list), shape.squares.size)
@@ -152,12 +175,12 @@ fn run(options: Options) {
   claim before sheet.draw(drawn, outline, _, _) {
     is_as_asked(drawn, outline.squares, options.level)
       and (any read_words(_) returned given { are_among(drawn.words, given) })
-      and any shapes_for(_) returned choices { choices.has(outline) }
+      and any shapes_for(_, _) returned choices { choices.has(outline) }
   }
 
   list = read_words(options.words.path())
   seed = options.seed else Random.below(1_000_000)
-  (puzzle, shape) = fill_first(shapes_for(options), list, options.level, seed)
+  (puzzle, shape) = fill_first(shapes_for(options, letter_count(list)), list, options.level, seed)
   footer = "{puzzle.words.size.with_noun("word", "words")} in {shape.squares.size.with_noun("square", "squares")}, {options.level.name}, seed {seed}"
   puzzle_svg = sheet.draw(puzzle, shape, options.title, footer)
   key_svg = key.draw(puzzle, shape, options.title, footer)

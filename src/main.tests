@@ -6,7 +6,8 @@ import system { FakeDisk }
 import server/scenarios {
   CommandResult, check_concurrent, main_host, read_file, run_command, write_file,
 }
-import ./helpers { garden, months }
+import ./helpers { days, garden, months, planets }
+import ./model
 import ./printed { Printed, expect_fair_pair, read_sheet }
 
 fn with_tool(scene: fn()) {
@@ -250,6 +251,76 @@ test "with no size, the reason that's given is for the last size that held the s
       .contains("can't fill 120 squares: the starred words have 121 letters")
     expect run_command("- -o out", input: "*{"a".repeat(80)}, {"b".repeat(250)}").stderr
       .contains("can't fill 84 squares: the starred words leave 4,")
+  })
+}
+
+fn capitals_of(list: Str) -> List<Text> {
+  list.split(',').map(entry => entry.trim().upper_ascii()).sorted()
+}
+
+test "a fitted shape has a square for each letter of the list" with scenarios {
+  (arguments, level, given, footer, used) = each(
+    (
+      "--shape heart --seed 1",
+      Level.hard,
+      months.replace(", ", "\n"),
+      "12 words in 74 squares, hard, seed 1",
+      capitals_of(months),
+    ),
+    (
+      "--shape mushroom --seed 3",
+      Level.easy,
+      "sea horse, man-of-war, *Seahorse, octopus, dolphin\n",
+      "4 words in 30 squares, easy, seed 3",
+      capitals_of("sea horse, man-of-war, octopus, dolphin"),
+    ),
+    (
+      "--shape apple --seed 6",
+      Level.medium,
+      "Sun, {planets}\n",
+      "9 words in 50 squares, medium, seed 6",
+      capitals_of("Sun, {planets}"),
+    ),
+  )
+  with_tool(() => {
+    expect run_command("- -o out --size fit --level {level.name} {arguments}", input: given)
+      == CommandResult { stdout: "Saved puzzle.svg and key.svg: {footer}\n" }
+    expect saved_words(level) == used
+  })
+}
+
+test "the days, the planets and the months bend through every fitted picture, at every level"
+    with scenarios {
+  set_time_limit(120s)
+  (given, picture, level) = (each(days, planets, months), each(Picture.all), each(Level.all))
+  with_tool(() => {
+    (puzzle, answers) = print_sheets("- --size fit --shape {picture.name}", level, 1, given)
+    expect puzzle.list.map(entry => entry.label) == capitals_of(given)
+    expect answers.caterpillars.all(body => model.turns_a_corner(body.path()))
+    expect puzzle.cells.map(cell => cell.square) == picture.fitted(puzzle.cells.size).squares
+    expect read_file("out/puzzle.svg") is some(svg) and svg.contains(picture.color)
+  })
+}
+
+test "a fitted shape is refused if it can't have every word" with scenarios {
+  with_tool(() => {
+    for count in [0, 29, 301] {
+      expect run_command("- -o out --size fit", input: "a".repeat(count))
+        == refusal(1, "a fitted shape takes 30 to 300 letters, and the words have {count}")
+    }
+
+    expect run_command("- -o out --size fit --shape apple --seed 6", input: "Sun, {planets}\n")
+      == refusal(
+        1,
+        "can't fill 50 squares: SUN can be read in VENUS, so they can't share an easy sheet. The medium level allows them",
+      )
+    expect run_command("- -o out --size fit", input: "{planets}, *wolf, flow") == refusal(
+      1,
+      "can't fill 55 squares: WOLF can also be read as FLOW, so they can't share a sheet at any level. Take one off the list",
+    )
+    write_file("box", "####\n####\n")
+    expect run_command("- -o out --size fit --drawing box", input: days).exit_code == 2
+    expect read_file("out/puzzle.svg") is none and read_file("out/key.svg") is none
   })
 }
 

@@ -1,3 +1,5 @@
+const series = embed "fitted/"
+
 test "a drawing has squares, holes and stalks" {
   shape = Shape.parse(" /\n#.#\r\n")
   expect shape.squares == [Square { row: 1, column: 0 }, Square { row: 1, column: 2 }]
@@ -19,4 +21,11 @@ test "colored as a chessboard, half of each picture is dark" {
   shape = each(Picture.all).shape(each(Scale.all))
   expect 2 * shape.squares.count(square => (square.row + square.column) % 2 == 0)
     == shape.squares.size
+}
+
+test "a fitted picture comes from its own file, and keeps its color" {
+  picture = each(Picture.all)
+  (_, bytes) =
+    series.first_where(((file, _)) => file == "{picture.name}.txt") else panic("it has a file")
+  expect picture.series.bytes == bytes and picture.fitted(47).color == picture.shape(:small).color
 }
