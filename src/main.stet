@@ -37,7 +37,7 @@ data Options {
   out: cli.File,          // the folder to save the sheets in
   shape: Picture?,        // (default: leaf)
   // 48, 84 or 120 squares, or fit to use every word of a list of 30 to 300 letters
-  // (default: the largest of the three that the words fill)
+  // (default: the largest of the three that the words fill, or else fit)
   size: Sizing?,
   drawing: cli.File?,  // a shape of your own, as text with a # for each square
   level: Level = :easy,
@@ -100,7 +100,9 @@ fn shapes_for(options: Options, letters: Int) -> List<Shape> {
     return [picture.fitted(count)]
   }
 
-  Scale.all.reversed().map(scale => picture.shape(scale))
+  var choices = Scale.all.reversed().map(scale => picture.shape(scale))
+  if FitCount.of(letters) is some(count) { choices.push(picture.fitted(count)) }
+  choices
 }
 
 fn fill_first(choices: [Shape], list: [Word], level: Level, seed: Int) -> (Puzzle, Shape) {

@@ -25,9 +25,13 @@ test "it takes the largest size that the words fill, unless it's told one" with 
       .contains("in 84 squares, hard")
     few = "\u{feff}mercury, venus, earth, mars, jupiter, saturn, uranus, neptune, moon, sun"
     expect run_command("- -o out --level medium", input: few).stdout.contains("in 48 squares")
-    expect run_command("- -o out", input: few) == refusal(
+    expect run_command("- -o out --size small", input: few) == refusal(
       1,
       "can't fill 48 squares: SUN can be read in VENUS, so they can't share this sheet. Add more words",
+    )
+    expect run_command("- -o out", input: few) == refusal(
+      1,
+      "can't fill 54 squares: SUN can be read in VENUS, so they can't share an easy sheet. The medium level allows them",
     )
   })
 }
@@ -299,6 +303,23 @@ test "the days, the planets and the months bend through every fitted picture, at
     expect answers.caterpillars.all(body => model.turns_a_corner(body.path()))
     expect puzzle.cells.map(cell => cell.square) == picture.fitted(puzzle.cells.size).squares
     expect read_file("out/puzzle.svg") is some(svg) and svg.contains(picture.color)
+  })
+}
+
+test "with no size, it fits the shape to a list that fills none of the three" with scenarios {
+  with_tool(() => {
+    expect run_command("- -o out --seed 2", input: "{days}\n") == CommandResult {
+      stdout: "Saved puzzle.svg and key.svg: 7 words in 50 squares, easy, seed 2\n",
+    }
+
+    expect saved_words(:easy) == capitals_of(days)
+    expect run_command("- -o out", input: planets).stdout.contains("8 words in 47 squares")
+    expect run_command("- -o out", input: months).stdout.contains("in 48 squares")
+
+    // These stars are too many for the small size, and the list is too short for the medium one.
+    expect run_command("- -o out", input: "*{months.replace(", ", ",*")}, spring").exit_code == 0
+    expect saved_words(:easy) == capitals_of("{months}, spring")
+    expect run_command("- -o out --size small", input: days).exit_code == 1
   })
 }
 
