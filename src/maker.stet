@@ -10,6 +10,7 @@ import ./winding { wind }
 import ./words { Word, are_among, left_out, letter_count }
 
 const attempts = 60
+const windings_without_spares = 20
 const decoy_tries_per_word = 100
 
 pub type Refusal =
@@ -73,7 +74,9 @@ pub fn make(
       effort: effort_for(squares.size),
     }
 
-    found = attempt.run(picked) catch OutOfEffort {} { none }
+    // With no spare words there's no easier pick to go on to, and long words take many windings.
+    windings = if spare.is_empty() { windings_without_spares } else { 1 }
+    found = attempt.run(picked, windings) catch OutOfEffort {} { none }
     if found is some(puzzle) {
       return if level is :hard { attempt.with_decoys(puzzle) } else { puzzle }
     }
@@ -103,12 +106,12 @@ fn effort_for(square_count: Int) -> Effort {
 // One try with one choice of words.
 type Attempt { squares: [Square], level: Level, must_bend: Bool, rng: Rng, effort: Effort }
 
-fn Attempt.run(edit self, words: [Word]) -> Puzzle? {
+fn Attempt.run(edit self, words: [Word], windings: Int) -> Puzzle? {
   claim if succeeds and result is some(puzzle) { is_as_asked(puzzle, @squares, @level) }
   claim if succeeds and result is some(puzzle) { are_among(puzzle.words, words) }
   claim if succeeds and @must_bend and result is some(puzzle) { all_bend(puzzle.answer) }
 
-  var answer = try wind(@squares, words, @must_bend, edit @rng, edit @effort)
+  var answer = try @first_layout(words, windings)
   var proposal = copy answer, flaws = List<Trail>(), goal: Int? = none
   loop {
     invariant has_only(answer, words) and has_only(proposal, words)
@@ -128,6 +131,14 @@ fn Attempt.run(edit self, words: [Word]) -> Puzzle? {
     if is_halved or goal is none { goal = flaws.size / 2 }
     proposal = @rerouted(answer, flaws[@rng.below(flaws.size)])
   }
+}
+
+fn Attempt.first_layout(edit self, words: [Word], windings: Int) -> List<Trail>? {
+  for _ in 0..windings {
+    if wind(@squares, words, @must_bend, edit @rng, edit @effort) is some(laid) { return laid }
+  }
+
+  none
 }
 
 // The trails of one grid are all in memory at once, and a word such as AAAA… has billions. So no

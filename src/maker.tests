@@ -185,3 +185,20 @@ test "a starred word is tried in each piece, since not every piece has a path fo
   tee_and_box = grid_of("###.## .#..##").keys()
   expect_bends(expect_fair("*moth, *i, crab, elk", tee_and_box, :easy, each(1..9)))
 }
+
+// A wing or a lobe can have too many squares of one chessboard color, though the whole doesn't.
+test "words of four letters bend through every fitted picture, at every count" {
+  set_time_limit(120s)
+  picture = each(Picture.all)
+  for count in 30..=300 {
+    list = parse_list(words_of_lengths(List.filled(count / 4 - 1, 4) + [4 + count % 4]))
+    expect_bends(make(list, picture.fitted(count).squares, :easy, 1, list))
+  }
+}
+
+test "a fitted picture is filled by a list of long words" {
+  set_time_limit(120s)
+  lengths: List<Int> = [9, 10, 11, 12, 13, 14, 15]
+  list = parse_list(words_of_lengths(lengths + lengths + lengths))
+  expect_bends(make(list, each(Picture.all).fitted(252).squares, :easy, each(1..3), list))
+}

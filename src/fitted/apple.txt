@@ -125,10 +125,10 @@ f############f
 ##############
 ##############
 d############d
-g############g
+h############h
 kb##########b
  i##########i
-  h##c  c##h
+  g##c  c##g
 
          /
   g##   /##g
@@ -150,12 +150,12 @@ k############k
   i##a   /a##i
  e##### /#####e
 k##############k
-b##############b
-################
-################
-################
-################
 c##############c
+################
+################
+################
+################
+b##############b
 j##############j
 l##############l
  h############h
@@ -212,10 +212,10 @@ c################c
 f################f
 l################
  ################
- g##############g
+ i##############i
   d############d
    #####  #####
-   i###h  h###i
+   h###g  g###h
 
             /
    e###h   /h###e

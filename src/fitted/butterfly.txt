@@ -1,8 +1,8 @@
   \  /
 ##c\/ ##
 ########
-b######b
-  a##a
+ba####ab
+  ####
  ######
  ##  ##
 
@@ -34,162 +34,158 @@ da########ad
 
 ### \  / ###
 #### \/ ####
-############
- a########a
-   b####b
- c########c
- ####  ####
- ###d   ###
-
-##a \  / a##
-#### \/ ####
-############
-e##########e
- fc######cf
-  d######d
- b########b
- ####  ####
- ###g   ###
+ ##########
+  ########
+  ba####a
+  ########
+ ##########
+ ###    ###
 
 ### \  / ###
-#### \/ ####
-############
-b##########b
- a########a
-  d######
- c########c
+#####\/#####
  ##########
+ ##########
+  ba####ab
+  ########
+ ##########
+ ###c   ###
+
+##d \  / d##
+#####\/#####
+############
+c##########c
+ ea######a
+  b######b
+  ########
  ####  ####
  ###    ###
 
-###f       ###
-#####\  /#####
-######\/######
-e############e
- d##########d
-    ######
-  a########a
- b##########b
+###c \  / c###
+##### \/ #####
+d############d
+h############h
+  b########b
+  ea######ae
+ g##########g
  #####  #####
- ###c    c###
+ ###fi   f###
 
-###f      f###
-#####\  /#####
+##b        b##
+#### \  / ####
 ######\/######
 a############a
-h############
-  e########e
-   c######c
- g##########g
  ############
- ####b  b####
- ###d    d###
+  f########f
+   c######c
+ g##########
+ ############
+ #####  #####
+ e##d    d##e
 
-###e        e###
+###f      f###
+#### \  / ####
+######\/######
+##############
+g############g
+ d##########d
+  hc######ch
+  e########e
+ i##########
+ ############
+ #####  #####
+ b##a    a##b
+
+###d \    / d###
 ##### \  / #####
-###### \/ ######
-b##############b
-j##############
- ga##########ag
-   ic######ci
-   d########d
+#######\/#######
+################
+g##############g
+ c############c
+   ea######ae
+  h##########h
   ############
-  ############
-  ####f  f####
-  ###h    h###
+ ##############
+ #####f  f#####
+ b###i     ###b
 
-####g \    /  ####
-#####a \  / a#####
-####### \/ #######
-b################b
- ################
-  d############d
-    f########f
-   e##########e
-  ##############
-  ##############
-  #####    #####
-  ###c      c###
-
-####h \    /  ####
+###c  \    /  c###
 #####b \  / b#####
 ####### \/ #######
 ##################
-g################g
- c##############c
-   d##########d
-    e########e
-  f############f
+i################i
+ d##############d
+   e##########e
+    f########f
+  g############g
   ##############
   ######  ######
-  #####    #####
-  ###a      a###
+  ####aj   a####
+  ###h      h###
 
 ####f  \    /  f####
 ######g \  / g######
 #######a \/ a#######
 ####################
-j##################
+j##################j
  e################e
    i############i
-     c########c
-   b############b
+    kb########b
+   d############d
   ################
   #######  #######
-  #####d    d#####
+  #####c    c#####
   ####h      h####
 
-####i          i####
-#####a \    / a#####
-####### \  / #######
-######## \/ ########
-e##################e
- ##################
- jb##############bj
-    c##########c
-     g########g
-   k############
-  f##############f
-  ################
-  ######d  d######
-  #####h    h#####
-  ####        ####
-
-####e          e####
+####k           ####
 ###### \    / ######
 ####### \  / #######
 ######## \/ ########
-b##################b
- ##################
- ##################
-  i##############
-    f##########f
-    h##########h
-   a############a
+h##################h
+j##################j
+ gb##############bg
+    a##########a
+     e########e
+   i############i
   c##############c
   ################
-  ######d  d######
-  #####g    g#####
-  ####        ####
+  #######  #######
+  #####f    f#####
+  ###d        d###
 
-####gq           g####
-######i \    / i######
-#######a \  / a#######
+####e            e####
+######f \    / f######
+######## \  / ########
 ######### \/ #########
-b####################b
-m####################m
- d##################d
-  lc##############cl
-    of##########fo
-    pe##########ep
-   h##############h
-  j################j
+h####################h
+ ####################
+ i##################i
+    d############d
+      a########a
+    b############b
+  j################
   ##################
-  #######k  k#######
-  ######n    n######
-  #####        #####
+  #######g  g#######
+  ######      ######
+  ####c        c####
 
-####cp            pc####
+####e            e####
+######g \    / g######
+######## \  / ########
+######### \/ #########
+######################
+m####################m
+ b##################b
+  ia##############ai
+    ld##########dl
+    nc##########cn
+   f##############f
+  k################k
+  ##################
+  #######h  h#######
+  ######j    j######
+  #####o       #####
+
+####br            rb####
 #######s \    / s#######
 ########m \  / m########
 #########h \/ h#########
@@ -199,10 +195,10 @@ o######################o
   i##################i
     j##############j
       n##########n
-    qa############aq
+    pa############ap
    e################e
-  l##################l
+  k##################k
   #########  #########
-  #######br  rb#######
+  #######dq  qd#######
   ######g      g######
-  d####k        k####d
+  c####l        l####c

@@ -35,150 +35,138 @@ d########
 ##########
 ##########
 b########b
-ea######a
-  ######
+ea######ae
+ f######
    ####
     ##
 
- ###b  b###
-#####cc#####
+ a###  ###a
 ############
-a##########a
-d##########
+############
+b##########b
+c##########
   ########
    ######
     ####
      ##
 
- ###d  d###
-#####  #####
+ c##d  d##c
+b####  ####b
+############
 ############
 a##########a
-c##########c
-eb########b
-  ########
-   ######
-    ####
+h##########
+ e########e
+  f######f
+   g####g
      ##
 
- b##e  e##b
-c####  ####c
+ d##f  f##d
+g####  ####g
 ############
 ############
 ############
-d##########d
- a########a
-  ########
-  g######
-   f####f
+b##########b
+h##########h
+ e########e
+  c######c
+   a####a
+   i####
      ##
 
- e###h  h###e
-d#####  #####d
+ d##bi   b##d
+c#####  #####c
 ##############
 ##############
 ##############
-g############g
- a##########a
- ib########b
-   c######c
-    f####f
+a############a
+ ############
+ e##########e
+  f########f
+   g######g
+    h####h
       ##
 
- e##c    c##e
-f#####  #####f
-######  ######
+ e###    ###e
+g#####  #####g
+a#####  #####a
 ##############
 ##############
 ##############
-d############d
- b##########b
-  a########a
-  i########
-   h######h
-    g####g
+f############f
+h############h
+ d##########d
+  c########c
+   b######b
+    ######
+    i####
       ##
 
- i###cj   c###i
-h######  ######h
-#######  #######
+ k###c    c###
+j#####a  a#####j
+b######  ######b
 ################
 ################
 ################
-g##############g
- a############a
-  b##########b
-   d########d
-    e######e
-     f####f
+d##############d
+ ##############
+ e############e
+  f##########f
+   g########g
+    h######h
+     i####i
        ##
 
-  b##f    f##b
-k#####e  e#####
-d######  ######d
+ la##g    g##a
+k#####d  d#####k
+e######  ######e
 ################
 ################
 ################
-a##############a
-g##############g
- c############c
-  ############
-   ##########
-   j########j
-    i######i
-     h####h
+################
+f##############f
+ ##############
+ h############h
+  c##########c
+   b########b
+    ########
+    j######j
+     i####i
        ##
 
-  a###i    i###a
-k######g  g######
-c#######  #######c
+ ma###k    k###a
+l######d  d######l
+b#######  #######b
 ##################
-##################
-##################
-##################
-j################j
- d##############d
-  ##############
-   b##########b
-    e########e
-     f######f
-      h####h
-        ##
-
-  e###j    j###e
- b#####g  g#####b
-f#######  #######f
-########  ########
 ##################
 ##################
 ##################
 c################c
-l################
- d##############d
-  a############a
-   ############
-    ##########
-    k########k
-     i######i
-      h####h
+ ################
+ j##############j
+  i############i
+   h##########h
+    g########g
+     f######f
+      e####e
         ##
 
-  i####m     ####i
- b######k  k######b
-j########  ########j
-#########  #########
+  l###bp     b###l
+ e######n  n######e
+m########  ########m
+a########  ########a
 ####################
 ####################
 ####################
-####################
-l##################l
- h################h
-  a##############a
-   c############c
-    d##########d
-     e########e
-      f######f
-       g####g
+c##################c
+o##################o
+ k################k
+  d##############d
+   f############f
+    g##########g
+     h########h
+      i######i
+       j####j
          ##
 
   j###c      c###j
