@@ -105,11 +105,18 @@ fn shapes_for(options: Options, letters: Int) -> List<Shape> {
   choices
 }
 
+spec fn has_needed_words(puzzle: Puzzle, shape: Shape, list: [Word]) -> Bool {
+  every word in list {
+    if word.is_starred or shape.is_fitted { puzzle.words.has(word) }
+  }
+}
+
 fn fill_first(choices: [Shape], list: [Word], level: Level, seed: Int) -> (Puzzle, Shape) {
   claim if succeeds and result is (puzzle, shape) {
     choices.has(shape)
       and is_as_asked(puzzle, shape.squares, level)
       and are_among(puzzle.words, list)
+      and has_needed_words(puzzle, shape, list)
   }
 
   starred = list.filter(word => word.is_starred)
@@ -180,6 +187,22 @@ fn run(options: Options) {
       and any shapes_for(_, _) returned choices { choices.has(outline) }
   }
 
+  // It has every starred word, and every word at all if the shape is fitted.
+  claim before sheet.draw(drawn, outline, _, _) {
+    (any read_words(_) returned given { has_needed_words(drawn, outline, given) })
+      and if options.size is some(:fit) { outline.is_fitted }
+  }
+
+  // Each word that was read is either on the sheet or reported as left out, and never both.
+  claim if succeeds { report_saved called }
+  claim before report_saved(_, unused) {
+    any read_words(_) returned given {
+      are_among(unused, given) and any sheet.draw(drawn, _, _, _) returned _ {
+        every word in given { unused.has(word) != drawn.words.has(word) }
+      }
+    }
+  }
+
   list = read_words(options.words.path())
   seed = options.seed else Random.below(1_000_000)
   (puzzle, shape) = fill_first(shapes_for(options, letter_count(list)), list, options.level, seed)
@@ -187,8 +210,11 @@ fn run(options: Options) {
   puzzle_svg = sheet.draw(puzzle, shape, options.title, footer)
   key_svg = key.draw(puzzle, shape, options.title, footer)
   save(options.out.path(), puzzle_svg, key_svg) catch e { fail Failure.not_saved("{e}") }
+  report_saved(footer, left_out(list, puzzle.words))
+}
+
+fn report_saved(footer: Str, unused: [Word]) {
   Console.print("Saved puzzle.svg and key.svg: {footer}")
-  unused = left_out(list, puzzle.words)
   if not unused.is_empty() {
     Console.print("Left out: {unused.map(word => word.label).join(", ")}")
   }

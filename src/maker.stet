@@ -5,7 +5,7 @@ import ./picking { can_fill, first_clash, first_compound, pick_for_pieces }
 import ./puzzles { Level, Puzzle, Verdict, examine }
 import ./sharing { cannot_hold, rooms_left }
 import ./squares { Square, pieces_of }
-import ./trails { Trail, all_bend, has_only }
+import ./trails { Trail, all_bend, has_all, has_only }
 import ./winding { wind }
 import ./words { Word, are_among, left_out, letter_count }
 
@@ -42,6 +42,9 @@ pub fn make(
 
   // The sheet has only words that were given.
   claim if succeeds { are_among(result.words, words) }
+
+  // It has every word that's needed.
+  claim if succeeds { are_among(needed, result.words) }
 
   // A word is left straight only after 30 tries have found no layout in which they all bend.
   claim if succeeds { all_bend(result.answer) or pick_for_pieces.calls.size > 30 }
@@ -109,12 +112,14 @@ type Attempt { squares: [Square], level: Level, must_bend: Bool, rng: Rng, effor
 fn Attempt.run(edit self, words: [Word], windings: Int) -> Puzzle? {
   claim if succeeds and result is some(puzzle) { is_as_asked(puzzle, @squares, @level) }
   claim if succeeds and result is some(puzzle) { are_among(puzzle.words, words) }
+  claim if succeeds and result is some(puzzle) { are_among(words, puzzle.words) }
   claim if succeeds and @must_bend and result is some(puzzle) { all_bend(puzzle.answer) }
 
   var answer = try @first_layout(words, windings)
   var proposal = copy answer, flaws = List<Trail>(), goal: Int? = none
   loop {
     invariant has_only(answer, words) and has_only(proposal, words)
+    invariant has_all(answer, words) and has_all(proposal, words)
     invariant if @must_bend { all_bend(answer) and all_bend(proposal) }
 
     match @judge(proposal) {
@@ -160,7 +165,7 @@ fn Attempt.accepts(edit self, added_flaws: Int) -> Bool {
 // Reroutes a fair puzzle toward one false trail for each word, keeping only the fair results.
 fn Attempt.with_decoys(edit self, take puzzle: Puzzle) -> Puzzle {
   claim if is_as_asked(old puzzle, @squares, @level) { is_as_asked(result, @squares, @level) }
-  claim are_among(result.words, (old puzzle).words)
+  claim are_among(result.words, (old puzzle).words) and are_among((old puzzle).words, result.words)
   claim if @must_bend and all_bend((old puzzle).answer) { all_bend(result.answer) }
 
   var best = puzzle
@@ -183,6 +188,7 @@ fn Attempt.with_decoys(edit self, take puzzle: Puzzle) -> Puzzle {
 // won't go back another way, they stay as they were.
 fn Attempt.rerouted(edit self, answer: [Trail], trail: Trail) -> List<Trail> {
   claim if succeeds { has_only(result, answer.map(laid => laid.word)) }
+  claim if succeeds { has_all(result, answer.map(laid => laid.word)) }
   claim if succeeds and @must_bend and all_bend(answer) { all_bend(result) }
 
   var spot = trail.path[@rng.below(trail.path.size)], spots: List<Square> = [spot]

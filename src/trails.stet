@@ -26,6 +26,12 @@ pub spec fn has_only(trails: [Trail], words: [Word]) -> Bool {
   every trail in trails { words.has(trail.word) }
 }
 
+pub spec fn has_all(trails: [Trail], words: [Word]) -> Bool {
+  every word in words {
+    any trail in trails { trail.word == word }
+  }
+}
+
 // A path of side-by-side squares can only reach another row and column by turning a corner.
 pub spec fn bends(path: [Square]) -> Bool {
   any a in path {

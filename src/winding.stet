@@ -3,7 +3,7 @@ import random { Rng }
 import ./effort { Effort }
 import ./picking { can_fill }
 import ./squares { Square, pieces_of }
-import ./trails { Trail, all_bend, bends, has_only }
+import ./trails { Trail, all_bend, bends, has_all, has_only }
 import ./words { Word }
 
 const turns_per_word = 8
@@ -19,12 +19,13 @@ pub fn wind(
   edit rng: Rng,
   edit effort: Effort,
 ) -> List<Trail>? {
-  claim if succeeds and result is some(laid) { has_only(laid, words) }
+  claim if succeeds and result is some(laid) { has_only(laid, words) and has_all(laid, words) }
   claim if succeeds and must_bend and result is some(laid) { all_bend(laid) }
 
   var winder = Winder { region, must_bend, free: Set.of(region), waiting: words }
   for _ in 0..turns_per_word * words.size {
     invariant winder.holds_only(words)
+    invariant every word in words { winder.holds(word) }
     invariant if must_bend { winder.must_bend and all_bend(winder.laid) }
 
     if not winder.lay_one(edit rng, edit effort) {
@@ -49,10 +50,18 @@ spec fn Winder.holds_only(self, words: [Word]) -> Bool {
   has_only(@laid, words) and every word in @waiting { words.has(word) }
 }
 
+spec fn Winder.holds(self, word: Word) -> Bool {
+  @waiting.has(word) or any trail in @laid { trail.word == word }
+}
+
 // It fills the tightest corner of the smallest pocket, since that's where a dead end shows soonest.
 fn Winder.lay_one(edit self, edit rng: Rng, edit effort: Effort) -> Bool {
   claim every words: List<Word> {
     if (old self).holds_only(words) { @holds_only(words) }
+  }
+
+  claim every word: Word {
+    if (old self).holds(word) { @holds(word) }
   }
 
   claim if @must_bend and all_bend(old @laid) { all_bend(@laid) }
@@ -62,6 +71,10 @@ fn Winder.lay_one(edit self, edit rng: Rng, edit effort: Effort) -> Bool {
   corner =
     smallest.min_by(square => (@exits(square, []), square.row)) else panic("no pocket is empty")
   for _ in 0..tries_per_turn {
+    invariant every word: Word {
+      if (old self).holds(word) { @holds(word) }
+    }
+
     effort.spend(4 * @free.size)
 
     // Long words are the hardest to fit at the end, so they tend to go first.
@@ -79,6 +92,10 @@ fn Winder.lay_one(edit self, edit rng: Rng, edit effort: Effort) -> Bool {
 }
 
 fn Winder.undo(edit self) {
+  claim every word: Word {
+    if (old self).holds(word) { @holds(word) }
+  }
+
   trail = @laid.pop() else return
   @free.extend(trail.path)
   @waiting.push(trail.word)
