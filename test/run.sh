@@ -36,6 +36,8 @@ expect_text err 'no such file or folder'
 
 expect_exit 0 "$PROGRAM" --help
 expect_text out usage
+expect_text out 'fit to use every word'
+expect_text out 'Put a * before a word'
 
 # A poster of 900 squares, from a list of 100,000 made-up words.
 awk 'BEGIN { for (row = 0; row < 30; row++) print "##############################" }' > poster
@@ -52,6 +54,17 @@ awk 'BEGIN {
 }' > many
 expect_exit 0 "$PROGRAM" many --out big --drawing poster --level hard --seed 1
 expect_text out 'in 900 squares'
+
+# Sixty starred words go in a poster of three pieces.
+awk 'BEGIN { for (row = 0; row < 30; row++) print "##############.########.########" }' > panels
+awk 'NR <= 60 { printf "*" } { print }' many > starred
+expect_exit 0 "$PROGRAM" starred --out big --drawing panels --seed 1
+head -n 60 many | tr a-z A-Z | while read -r word; do expect_text big/puzzle.svg ">$word<"; done
+
+# The largest fitted shape.
+awk 'length($0) == 6 && ++count <= 50' many > fifty
+expect_exit 0 "$PROGRAM" fifty --out big --size fit --shape butterfly --level hard --seed 1
+expect_text out '50 words in 300 squares'
 
 # Short words leave hundreds of false trails on an easy poster, which all have to be rerouted.
 awk 'NR <= 1000 { print substr($0, 1, 3 + NR % 3) }' many > short

@@ -198,6 +198,7 @@ h################h
   k############k
    j###g  g###j
 
+            /
    e##     /##e
  ka####   /####ak
  b###### /######b
