@@ -31,7 +31,7 @@ None.
 - With no `--size` or `--drawing`, it tries large, medium and small, and then fit if the list has 30 to 300 letters. If all fail, it gives the reason for the last that had room for the starred words, or for large if none had.
 - A word is needed if it's starred or the size is fit. An unstarred word that can't share the sheet with a starred one is left out, unless the size is fit.
 - If needed words can't share a sheet, it names them, and says if the medium level allows them. Words that no level allows are named first.
-- If the starred words have more letters than the shape has squares, it gives both numbers. It doesn't advise adding words when the needed words are the trouble.
+- If the starred words have more letters than the shape has squares, it gives both numbers, before any other reason. If they can't be shared among a drawing's pieces, it says so. It doesn't advise adding words when the needed words are the trouble.
 - A second line, such as `Left out: MOTH, SEA HORSE`, names the words that aren't on the sheet, in the list's order. The sheets don't show it.
 - A list with no stars that made a puzzle before there were stars and fit gets the same two files from the same seed and options.
 - The number of marked heads is rounded up, so there's always one.

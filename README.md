@@ -6,13 +6,14 @@ Fills a shape with a teacher's words, each bending through side-by-side squares.
     tmp/main examples/garden.txt --out tmp/leaf
     tmp/main examples/garden.txt --out tmp/spring --shape butterfly --size medium --level hard --title "In the Garden"
     tmp/main examples/garden.txt --out tmp/fish --drawing examples/fish.txt --seed 7
+    echo Monday, Tuesday, Wednesday, Thursday, Friday, Saturday, Sunday | tmp/main - --out tmp/days --size fit
 
-Words are parted by commas, tabs or line breaks, and a line that begins with `#` is skipped. Give some to spare, since it picks those whose lengths fill the shape. `-` reads them from standard input.
+Words are parted by commas, tabs or line breaks, and a line that begins with `#` is skipped. Give some to spare, since it picks those whose lengths fill the shape. `-` reads them from standard input. If any aren't on the sheet, it names them in a second line, such as `Left out: MOTH, SEA HORSE`.
 
 | Option | |
 |-|-|
 | `--shape` | `leaf` (the default), `apple`, `butterfly`, `heart` or `mushroom` |
-| `--size` | `small`, `medium` or `large`: 48, 84 or 120 squares. The default is the largest that it can fill |
+| `--size` | `small`, `medium` or `large`: 48, 84 or 120 squares. `fit` has a square for each letter of the list. The default is the largest of the three that it can fill, or else `fit` |
 | `--drawing` | A text file with your own shape: `#` for a square, `.` or a space for a gap, and `/`, `\` or `\|` for a stalk |
 | `--level` | `easy` (the default) has no false trails, and marks a third of the heads. `medium` allows false trails, and marks a fifth. `hard` seeks them out, and marks a tenth |
 | `--title` | The heading of both sheets |
@@ -20,11 +21,30 @@ Words are parted by commas, tabs or line breaks, and a line that begins with `#`
 
 It exits with 1 if it can't make a puzzle of the words, 2 for bad input, and 3 if it can't save. A built-in shape usually takes well under a second, and a drawing of 50 by 50 takes 5 to 20 seconds. Giving up takes longer, and on a large drawing it can take minutes.
 
+## Words that have to be on the sheet
+**All of them.** `--size fit` draws the picture with exactly as many squares as the list has letters, from 30 to 300. A repeated word counts once, and spaces, hyphens and apostrophes don't count. It can't go with `--drawing`.
+
+**Some of them.** Put a `*` before a word, as in `snail, *spider, * sea horse`, and it will be on the sheet, in any size or drawing. The other words fill the rest, and one that can't share the sheet with a starred word is left out. The sheets don't show the stars.
+
+If that can't be done, it says why and saves nothing. SUN can be read in VENUS, so they need the medium or hard level. No level allows WOLF with FLOW, or SUNFLOWER with both SUN and FLOWER.
+
+The fitted pictures are drawn as text in src/fitted, and src/fitting.stet says how they're read.
+
+## Other languages
+It isn't told the list's language, so:
+- Capitals are Unicode's defaults. Turkish "kedi" prints as KEDI and not KEDİ, unless it's typed in capitals. Greek "πρωτεΐνη" is refused.
+- A word is refused if it has a combining mark that doesn't join its letter into one character, as most Hindi and Thai words do.
+- An accented letter is listed after its plain one. That suits Ñ, but puts French ÉCOLE after ESCARGOT.
+- The marks ʼ and ʻ take a square. That suits Hawaiian, but not an English DONʼT that was typed with one.
+- Letters that only look alike, such as Latin C and Cyrillic С, count as different. So an easy sheet of English and Russian words usually has trails that look false.
+
 ## What's proved
-These hold for every puzzle that it makes. The proofs start from the list and the shape as they were read, and stop at the puzzle that's handed over to be drawn. Letters of different alphabets count as different, even if they look alike.
+These hold for every puzzle that it makes, including fitted and starred ones. The proofs start from the list and the shape as they were read, and stop at the puzzle that's handed over to be drawn. Letters of different alphabets count as different, even if they look alike.
 - There's only one way to cover the grid with the sheet's words, even if you ignore the heads or use a word twice. A palindrome that's read from its other end is the same caterpillar.
 - On an easy sheet, no word of the sheet's list can be spelled anywhere but in its right place.
 - The puzzle has only words from the list, and has the level that you asked for.
+- It has every starred word, and on a fitted shape it has every word.
+- Each word of the list is either in the puzzle or among those that are handed over to be named as left out, and never both.
 - A word's squares hold just what its line in the list says, less the spaces, hyphens and apostrophes.
 - Every word of three letters or more bends, unless the first 30 tries all failed. That doesn't say that no such layout exists.
 - The grid has exactly the squares of its shape, and each square that's chosen for a head begins a word of the answer.
@@ -34,11 +54,13 @@ These hold for every puzzle that it makes. The proofs start from the list and th
 Every square belongs to exactly one word, and each chosen word is in the answer once, through side-by-side squares. The check is proved to let nothing else through. If it ever failed, the command would crash and save nothing.
 
 ## What's only tested
-- That it finds a puzzle at all. The search is random and limited, so it may give up where one exists. On every drawing of 3 by 3, with one list, it fills the shape and bends the words whenever a slow search can. It also fills drawings of up to 12 pieces that were built from known answers, and easy posters of short words.
+- That it finds a puzzle at all. The search is random and limited, so it may give up where one exists. On every drawing of 3 by 3, with one list, it fills the shape and bends the words whenever a slow search can. It also fills drawings of up to 12 pieces that were built from known answers, with or without stars, and easy posters of short words. It fits the days, the planets and the months in every picture at every level, and words of four letters at every count, with all of them bending. Lists of only very long words are the likeliest to be given up on.
 - That a hard sheet has false trails.
-- That lists, drawings and options are read rightly, and that the printed squares stand where `--shape`, `--size` or `--drawing` put them.
+- That each fitted picture, at every count, has just that many squares, in one piece with no holes, with its stalk or feelers, and the same left and right where it should be. Whether a child would know it was judged by eye.
+- The text of the "Left out" line, the reasons that it gives for a refusal, and the order in which it tries the sizes.
+- That lists, stars, drawings and options are read rightly, and that the printed squares stand where `--shape`, `--size` or `--drawing` put them.
 - That the SVG files show that puzzle and its answer. Tests read both back for every shape, size and level, and for several lists and seeds. They solve the printed grid from the printed list with a separate solver, and check the marked heads, each caterpillar's letters, line, face and color, and its dot in the list.
-- That a seed makes the same sheets again, and how many heads are marked.
+- That a seed makes the same sheets again, even one from before there were stars, and how many heads are marked.
 - That each sheet is saved under its own name, and that a failed save, or two runs at once, never leaves a key beside another puzzle. A full disk or a read-only sheet leaves both old sheets as they were.
 
 Nothing checks the decoration (the backdrop, stalks and legs), or how wide a text is in your font.
