@@ -12,13 +12,16 @@ None.
 6. The key and the marked heads show the answer to the grid that's printed.
 7. Every word that I starred, and on a fitted shape every word that I gave, is on the sheet, or else nothing is saved.
 8. Each word of my list is either on the sheet or named as left out, and never both.
-9. Fitted and starred sheets keep every rule that other sheets keep.
+9. Fitted and starred sheets keep every rule that other sheets keep. So do `--no-accents` sheets, by the letters that their squares show.
+10. With `--no-accents`, no square shows an accent on A to Z, except in Ñ, and the listed words keep all of theirs.
+11. Without `--no-accents`, or with a list that has no accents, a seed and options give the same two files as before there was that option.
 
 ## Other rules
 - Words are printed in capitals, and listed in alphabetical order. Spaces, hyphens and apostrophes (' and ’) are listed but take no square.
 - Any kind of line break parts two words, including a lone CR and a word processor's soft break. Spaces don't, however many there are.
-- An entry with anything else that isn't a letter is refused. That includes an invisible filler, and a combining mark that doesn't join its letter into one character, as in most Hindi or Thai words.
-- Entries with the same letters count as one word, with the first one's spelling. It's starred if any of them is.
+- An entry with anything else that isn't a letter is refused. That includes an invisible filler, and a combining mark that doesn't join its letter into one character, as in most Hindi or Thai words. `--no-accents` doesn't let such a mark in, even on A to Z, as in Yoruba Ẹ́.
+- Entries with the same letters and accents count as one word, with the first one's spelling. It's starred if any of them is.
+- With `--no-accents`, words that differ only in their accents (CÔTE, CÔTÉ) are still two words, each with its own star. They could trade places, so they never share a sheet. Other clashes go by the plain letters too, so ÉTÉ can be read in TÊTE.
 - One `*` before an entry stars it, with or without spaces after it. A star anywhere else, two stars or a star alone is refused.
 - A "listed word" is one on the sheet. So an easy sheet may hold PLANT when ANT was in the file and was left out.
 - A second covering counts even if it repeats a word. So SUN, FLOWER and SUNFLOWER are never all on one sheet, and nor are NO and NOON.
