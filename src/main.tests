@@ -60,8 +60,38 @@ test "a seed from an earlier version makes the same two files" with scenarios {
   with_tool(() => {
     write_file("eggs", "###.####.#####\n###.####.#####\n")
     expect run_command("garden -o out {arguments}").exit_code == 0
-    both = ["puzzle", "key"].map(name => read_file("out/{name}.svg") else panic("it wasn't saved"))
-    expect codec.hex(sha256.sha256(both.join(""))).starts_with(digest)
+    expect saved_digest().starts_with(digest)
+  })
+}
+
+fn saved_digest() -> Text {
+  both = ["puzzle", "key"].map(name => read_file("out/{name}.svg") else panic("it wasn't saved"))
+  codec.hex(sha256.sha256(both.join("")))
+}
+
+const school = "école, élève, cahier, règle, crayon, leçon, fenêtre"
+
+// These digests are of files that were saved before there was --no-accents.
+test "so does a list with accents, which stay in its squares" with scenarios {
+  (given, arguments, report, digest) = each(
+    (
+      "{school}\n",
+      "--size fit --seed 7",
+      "7 words in 39 squares, easy, seed 7\n",
+      "702eb52e9e0933c8",
+    ),
+    (
+      "{school}, côte, côté, pêche, péché, *été, tête\n",
+      "--level hard --seed 8",
+      "10 words in 48 squares, hard, seed 8\nLeft out: FENÊTRE, CÔTÉ, PÊCHE\n",
+      "c35d91ae0b642f31",
+    ),
+  )
+  with_tool(() => {
+    expect run_command("- -o out {arguments}", input: given)
+      == CommandResult { stdout: "Saved puzzle.svg and key.svg: {report}" }
+    expect saved_digest().starts_with(digest)
+    expect read_file("out/puzzle.svg") is some(svg) and svg.contains(">Ç<")
   })
 }
 
