@@ -57,3 +57,38 @@ pub fn can_lay(left: [Square], lengths: [Int], must_bend: Bool) -> Bool {
         and can_lay(left.filter(square => not path.has(square)), lengths[1..], must_bend)
     })
 }
+
+// Each of A to Z, followed by all of its accented forms but Ñ. These are from Python's tables.
+const families: List<Text> = [
+  "AÀÁÂÃÄÅĀĂĄǍǞǠǺȀȂȦḀẠẢẤẦẨẪẬẮẰẲẴẶ",
+  "BḂḄḆ",
+  "CÇĆĈĊČḈ",
+  "DĎḊḌḎḐḒ",
+  "EÈÉÊËĒĔĖĘĚȄȆȨḔḖḘḚḜẸẺẼẾỀỂỄỆ",
+  "FḞ",
+  "GĜĞĠĢǦǴḠ",
+  "HĤȞḢḤḦḨḪ",
+  "IÌÍÎÏĨĪĬĮİǏȈȊḬḮỈỊ",
+  "JĴ",
+  "KĶǨḰḲḴ",
+  "LĹĻĽḶḸḺḼ",
+  "MḾṀṂ",
+  "NŃŅŇǸṄṆṈṊ",
+  "OÒÓÔÕÖŌŎŐƠǑǪǬȌȎȪȬȮȰṌṎṐṒỌỎỐỒỔỖỘỚỜỞỠỢ",
+  "PṔṖ",
+  "RŔŖŘȐȒṘṚṜṞ",
+  "SŚŜŞŠȘṠṢṤṦṨ",
+  "TŢŤȚṪṬṮṰ",
+  "UÙÚÛÜŨŪŬŮŰŲƯǓǕǗǙǛȔȖṲṴṶṸṺỤỦỨỪỬỮỰ",
+  "VṼṾ",
+  "WŴẀẂẄẆẈ",
+  "XẊẌ",
+  "YÝŶŸȲẎỲỴỶỸ",
+  "ZŹŻŽẐẒẔ",
+]
+
+// Returns what a square shows for this capital with --no-accents.
+pub fn plain(letter: Char) -> Char {
+  family = families.first_where(family => family.contains("{letter}")) else return letter
+  family.char_list()[0]
+}

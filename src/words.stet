@@ -9,12 +9,20 @@ pub type Word {
   pub readonly label: Text,
   pub readonly letters: List<Char>,
   pub readonly is_starred: Bool,
+  pub readonly hides_accents: Bool = false,
 } where letters.size > 0
-  // The squares hold what the list shows, without its spaces, hyphens and apostrophes.
-  claim @letters == @label.char_list().filter(c => not takes_no_square(c))
+  // The squares hold what the list shows, without its spaces, hyphens and apostrophes, and without
+  // its accents if they're hidden.
+  claim if @hides_accents {
+    @letters == spelling_of(@label).map(c => unaccented(c))
+  } else {
+    @letters == spelling_of(@label)
+  }
 
   // No square holds a digit, a mark or an invisible character.
   claim every c in @letters { unicode.is_letter(c) and not unicode.is_default_ignorable(c) }
+
+spec fn spelling_of(label: Str) -> [Char] { label.char_list().filter(c => not takes_no_square(c)) }
 
 spec fn takes_no_square(c: Char) -> Bool { c == ' ' or c == '-' or c == '\'' or c == '’' }
 
@@ -32,6 +40,17 @@ pub fn Word.parse(entry: Str) -> Word? {
   letters = label.char_list().filter(c => c is not ' ' | '-' | '\'' | '’')
   if letters.is_empty() or not letters.all(is_visible_letter) { return none }
   Word { label, letters, is_starred: entry.starts_with("*") }
+}
+
+// Takes the accents out of the word's squares, and leaves them in its label.
+pub fn Word.with_accents_hidden(self) -> Word {
+  Word { ..self, letters: @letters.map(c => unaccented(c)), hides_accents: true }
+}
+
+// Only A to Z lose their accents, and Ñ is a letter of its own.
+fn unaccented(c: Char) -> Char {
+  base = unicode.nfd("{c}").char_list()[0]
+  if base is 'A'..='Z' and c != 'Ñ' { base } else { c }
 }
 
 pub fn letter_count(words: [Word]) -> Int { words.sum(word => word.letters.size) }

@@ -1,3 +1,5 @@
+import ./model
+
 fn labels(text: Str) -> List<Text> { parse_list(text).map(word => word.label) }
 
 test "words are parted by commas or lines, and comments and blanks are skipped" {
@@ -77,4 +79,32 @@ test "a star anywhere else, two stars or a star alone is refused" {
     each("bee*", "b*ee", "sea *horse", "*bee*", "-*bee", "**bee", "* *bee", "*", "* -", "*#bee")
   expect parse_list("ant\n{entry}, moth") fails NotAWord { line_number: 2, entry: shown }
     and shown == entry
+}
+
+test "hiding a word's accents changes only its squares, and only those of A to Z" {
+  (entry, label, squares) = each(
+    ("*crème brûlée", "CRÈME BRÛLÉE", "CREMEBRULEE"),
+    ("éèêëçüệ", "ÉÈÊËÇÜỆ", "EEEECUE"),
+    ("e\u{301}c\u{327}e\u{302}\u{323}ê\u{323}", "ÉÇỆỆ", "ECEE"),
+    ("ñn\u{303}ńãõ", "ÑÑŃÃÕ", "ÑÑNAO"),
+    ("œøłǿǽđйάё한", "ŒØŁǾǼĐЙΆЁ한", "ŒØŁǾǼĐЙΆЁ한"),
+  )
+  word = Word.parse(entry)?.with_accents_hidden() else panic("it was refused")
+  expect word.label == label and word.letters == squares.char_list()
+  expect word.is_starred == entry.starts_with("*")
+}
+
+test "every letter that can be typed is shown as the table of accents says" {
+  set_time_limit(120s)
+  var wrong = List<Text>(), changed = Set<Char>()
+  for code in 0..=0x10ffff {
+    c = Char.of(u32(code)) else continue
+    if not unicode.is_letter(c) { continue }
+    word = Word.parse("{c}") else continue
+    shown = word.with_accents_hidden().letters
+    if shown != word.letters.map(letter => model.plain(letter)) { wrong.push("U+{code.hex(4)}") }
+    changed.extend(word.letters.filter(letter => not shown.has(letter)))
+  }
+
+  expect wrong == [] and changed.size == 241
 }
