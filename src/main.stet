@@ -9,7 +9,7 @@ import ./maker { Refusal, is_as_asked }
 import ./puzzles { Level, Puzzle }
 import ./shapes { Picture, Scale, Shape }
 import ./sheet
-import ./words { Word, are_among, left_out, letter_count, parse_list }
+import ./words { Word, are_among, has_accent_to_hide, left_out, letter_count, parse_list }
 
 // Only `save` changes a file.
 claim never uses files except [io.reader_or_stdin, io.Reader.read_all, save]
@@ -41,6 +41,9 @@ data Options {
   size: Sizing?,
   drawing: cli.File?,  // a shape of your own, as text with a # for each square
   level: Level = :easy,
+  // leave the accents off A to Z in the squares, so that É shows as E. Ñ stays Ñ,
+  // and the words under the grid keep their accents
+  no_accents: Bool,
   title: Text = "Caterpillars Made of Words",
   seed: Int?,  // make the sheet that has this seed at its foot again (default: a new one)
 }
@@ -64,13 +67,29 @@ fn read_text(path: Path?, what: Str) -> Text {
   text.trim_prefix("\u{feff}")
 }
 
-fn read_words(path: Path?) -> List<Word> {
+// The accents go before any search, since a puzzle has to be fair by the letters that it shows.
+fn read_words(path: Path?, no_accents: Bool) -> List<Word> {
+  claim if succeeds {
+    every word in result { word.hides_accents == no_accents }
+  }
+
+  // It has the same words either way, with the same spellings and stars.
+  claim if succeeds {
+    any parse_list(_) returned parsed {
+      result.size == parsed.size and every at, word in result {
+        word.label == parsed[at].label and word.is_starred == parsed[at].is_starred
+      }
+    }
+  }
+
   text = read_text(path, "word list")
-  parse_list(text) catch e {
+  list = parse_list(text) catch e {
     fail Failure.bad_input(
       "line {e.line_number} of the word list: \"{e.entry}\" isn't made of letters"
     )
   }
+
+  if no_accents { list.map(word => word.with_accents_hidden()) } else { list }
 }
 
 fn read_drawing(path: Path) -> Shape {
@@ -183,27 +202,35 @@ fn run(options: Options) {
   // What's drawn has only words that were read, in a shape and at a level that were asked for.
   claim before sheet.draw(drawn, outline, _, _) {
     is_as_asked(drawn, outline.squares, options.level)
-      and (any read_words(_) returned given { are_among(drawn.words, given) })
+      and (any read_words(_, _) returned given { are_among(drawn.words, given) })
       and any shapes_for(_, _) returned choices { choices.has(outline) }
   }
 
   // It has every starred word, and every word at all if the shape is fitted.
   claim before sheet.draw(drawn, outline, _, _) {
-    (any read_words(_) returned given { has_needed_words(drawn, outline, given) })
+    (any read_words(_, _) returned given { has_needed_words(drawn, outline, given) })
       and if options.size is some(:fit) { outline.is_fitted }
+  }
+
+  // Its words' accents are hidden just if that was asked for, and then no square has one.
+  claim before sheet.draw(drawn, _, _, _) {
+    (every word in drawn.words { word.hides_accents == options.no_accents })
+      and if options.no_accents {
+        every _, letter in drawn.grid { not has_accent_to_hide(letter) }
+      }
   }
 
   // Each word that was read is either on the sheet or reported as left out, and never both.
   claim if succeeds { report_saved called }
   claim before report_saved(_, unused) {
-    any read_words(_) returned given {
+    any read_words(_, _) returned given {
       are_among(unused, given) and any sheet.draw(drawn, _, _, _) returned _ {
         every word in given { unused.has(word) != drawn.words.has(word) }
       }
     }
   }
 
-  list = read_words(options.words.path())
+  list = read_words(options.words.path(), options.no_accents)
   seed = options.seed else Random.below(1_000_000)
   (puzzle, shape) = fill_first(shapes_for(options, letter_count(list)), list, options.level, seed)
   footer = "{puzzle.words.size.with_noun("word", "words")} in {shape.squares.size.with_noun("square", "squares")}, {options.level.name}, seed {seed}"

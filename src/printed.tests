@@ -84,8 +84,9 @@ fn caterpillar_of(group: Element) -> Caterpillar {
 
 pub data Listed { label: Text, dot: Text }
 
-pub fn Listed.letters(self) -> List<Char> {
-  @label.char_list().filter(c => not " -'’".char_list().has(c))
+pub fn Listed.letters(self, no_accents: Bool) -> List<Char> {
+  letters = @label.char_list().filter(c => not " -'’".char_list().has(c))
+  if no_accents { letters.map(letter => model.plain(letter)) } else { letters }
 }
 
 pub data Printed { cells: List<Cell>, caterpillars: List<Caterpillar>, list: List<Listed> }
@@ -155,8 +156,8 @@ fn Printed.grid(self) -> Map<Square, Char> {
 }
 
 // Solves the printed puzzle from its printed list, and compares that with the key and the heads.
-pub fn expect_fair_pair(puzzle: Printed, key: Printed, is_easy: Bool) {
-  listed = puzzle.list.map(entry => entry.letters())
+pub fn expect_fair_pair(puzzle: Printed, key: Printed, is_easy: Bool, no_accents: Bool) {
+  listed = puzzle.list.map(entry => entry.letters(no_accents))
   solved = model.solve(puzzle.grid(), listed)
   expect solved.covering_count == 1
   expect not is_easy or solved.trail_count == listed.size
@@ -166,8 +167,8 @@ pub fn expect_fair_pair(puzzle: Printed, key: Printed, is_easy: Bool) {
   expect key.caterpillars.map(body => body.letters()).sorted() == listed.sorted()
   expect key.caterpillars.sum(body => body.segments.size) == key.cells.size
   for body in key.caterpillars {
-    entry =
-      key.list.first_where(entry => entry.letters() == body.letters()) else panic("it's listed")
+    entry = key.list.first_where(entry => entry.letters(no_accents) == body.letters())
+      else panic("it's listed")
     expect_whole(body, entry.dot)
   }
 
@@ -182,7 +183,7 @@ pub fn expect_fair_pair(puzzle: Printed, key: Printed, is_easy: Bool) {
   expect puzzle.squares().map(square => (square.row, square.column)).is_sorted()
 }
 
-fn Caterpillar.letters(self) -> List<Char> { @segments.map(segment => segment.letter) }
+pub fn Caterpillar.letters(self) -> List<Char> { @segments.map(segment => segment.letter) }
 
 pub fn Caterpillar.path(self) -> List<Square> { @segments.map(segment => segment.square) }
 

@@ -19,12 +19,22 @@ pub type Word {
     @letters == spelling_of(@label)
   }
 
+  // If they're hidden, none is left to give the word away.
+  claim if @hides_accents {
+    every c in @letters { not has_accent_to_hide(c) }
+  }
+
   // No square holds a digit, a mark or an invisible character.
   claim every c in @letters { unicode.is_letter(c) and not unicode.is_default_ignorable(c) }
 
 spec fn spelling_of(label: Str) -> [Char] { label.char_list().filter(c => not takes_no_square(c)) }
 
 spec fn takes_no_square(c: Char) -> Bool { c == ' ' or c == '-' or c == '\'' or c == '’' }
+
+// It isn't Ñ or one of A to Z, but Unicode splits it into one of those and some marks.
+pub spec fn has_accent_to_hide(c: Char) -> Bool {
+  c != 'Ñ' and c is not 'A'..='Z' and unicode.nfd("{c}").char_list().first() is some('A'..='Z')
+}
 
 pub spec fn are_among(chosen: [Word], given: [Word]) -> Bool {
   every word in chosen { given.has(word) }
@@ -44,6 +54,8 @@ pub fn Word.parse(entry: Str) -> Word? {
 
 // Takes the accents out of the word's squares, and leaves them in its label.
 pub fn Word.with_accents_hidden(self) -> Word {
+  claim result.hides_accents and result.label == @label and result.is_starred == @is_starred
+
   Word { ..self, letters: @letters.map(c => unaccented(c)), hides_accents: true }
 }
 
@@ -63,6 +75,10 @@ fn is_visible_letter(c: Char) -> Bool {
 // Reads words that are parted by commas, tabs or line breaks, and skips lines that begin with #. Of
 // two entries with the same letters, it keeps the first, which is starred if either is.
 pub fn parse_list(text: Str) -> List<Word> {
+  claim if succeeds {
+    every word in result { not word.hides_accents }
+  }
+
   var words = List<Word>(), positions = Map<List<Char>, Int>()
   for index, line in lines_of(text) {
     if line.trim().starts_with("#") { continue }

@@ -38,6 +38,7 @@ expect_exit 0 "$PROGRAM" --help
 expect_text out usage
 expect_text out 'fit to use every word'
 expect_text out 'Put a * before a word'
+expect_text out 'leave the accents off'
 
 # A poster of 900 squares, from a list of 100,000 made-up words.
 awk 'BEGIN { for (row = 0; row < 30; row++) print "##############################" }' > poster
