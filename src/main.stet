@@ -9,7 +9,9 @@ import ./maker { Refusal, is_as_asked }
 import ./puzzles { Level, Puzzle }
 import ./shapes { Picture, Scale, Shape }
 import ./sheet
-import ./words { Word, are_among, has_accent_to_hide, left_out, letter_count, parse_list }
+import ./words {
+  Word, are_among, are_plain, has_accent_to_hide, left_out, letter_count, parse_list, shown_plain,
+}
 
 // Only `save` changes a file.
 claim never uses files except [io.reader_or_stdin, io.Reader.read_all, save]
@@ -73,11 +75,15 @@ fn read_words(path: Path?, no_accents: Bool) -> List<Word> {
     every word in result { word.hides_accents == no_accents }
   }
 
-  // It has the same words either way, with the same spellings and stars.
+  claim if succeeds and no_accents { are_plain(result) }
+
+  // It has the same words either way, with the same labels and stars, and only accents are hidden.
   claim if succeeds {
     any parse_list(_) returned parsed {
       result.size == parsed.size and every at, word in result {
-        word.label == parsed[at].label and word.is_starred == parsed[at].is_starred
+        word.label == parsed[at].label
+          and word.is_starred == parsed[at].is_starred
+          and if no_accents { word.letters == parsed[at].letters.map(c => shown_plain(c)) }
       }
     }
   }

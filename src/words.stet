@@ -11,17 +11,12 @@ pub type Word {
   pub readonly is_starred: Bool,
   pub readonly hides_accents: Bool = false,
 } where letters.size > 0
-  // The squares hold what the list shows, without its spaces, hyphens and apostrophes, and without
-  // its accents if they're hidden.
-  claim if @hides_accents {
-    @letters == spelling_of(@label).map(c => unaccented(c))
-  } else {
-    @letters == spelling_of(@label)
-  }
+  // The squares hold what the list shows, without its spaces, hyphens and apostrophes.
+  claim @hides_accents or @letters == spelling_of(@label)
 
-  // If they're hidden, none is left to give the word away.
-  claim if @hides_accents {
-    every c in @letters { not has_accent_to_hide(c) }
+  // Hiding accents keeps a square for each letter, and can only turn one into a plain A to Z.
+  claim @letters.size == spelling_of(@label).size and every at, c in spelling_of(@label) {
+    @letters[at] == c or (c is not 'Ñ' | 'A'..='Z' and @letters[at] is 'A'..='Z')
   }
 
   // No square holds a digit, a mark or an invisible character.
@@ -33,7 +28,19 @@ spec fn takes_no_square(c: Char) -> Bool { c == ' ' or c == '-' or c == '\'' or 
 
 // It isn't Ñ or one of A to Z, but Unicode splits it into one of those and some marks.
 pub spec fn has_accent_to_hide(c: Char) -> Bool {
-  c != 'Ñ' and c is not 'A'..='Z' and unicode.nfd("{c}").char_list().first() is some('A'..='Z')
+  c is not 'Ñ' | 'A'..='Z' and base_of(c) is 'A'..='Z'
+}
+
+spec fn base_of(c: Char) -> Char { unicode.nfd("{c}").char_list().first() else c }
+
+pub spec fn shown_plain(c: Char) -> Char {
+  if has_accent_to_hide(c) { base_of(c) } else { c }
+}
+
+pub spec fn are_plain(words: [Word]) -> Bool {
+  every word in words {
+    every c in word.letters { not has_accent_to_hide(c) }
+  }
 }
 
 pub spec fn are_among(chosen: [Word], given: [Word]) -> Bool {
@@ -55,12 +62,18 @@ pub fn Word.parse(entry: Str) -> Word? {
 // Takes the accents out of the word's squares, and leaves them in its label.
 pub fn Word.with_accents_hidden(self) -> Word {
   claim result.hides_accents and result.label == @label and result.is_starred == @is_starred
+  claim result.letters == @letters.map(c => shown_plain(c))
+
+  // No accent is left to give the word away.
+  claim every c in result.letters { not has_accent_to_hide(c) }
 
   Word { ..self, letters: @letters.map(c => unaccented(c)), hides_accents: true }
 }
 
 // Only A to Z lose their accents, and Ñ is a letter of its own.
 fn unaccented(c: Char) -> Char {
+  claim result == shown_plain(c)
+
   base = unicode.nfd("{c}").char_list()[0]
   if base is 'A'..='Z' and c != 'Ñ' { base } else { c }
 }
