@@ -16,6 +16,7 @@ Words are parted by commas, tabs or line breaks, and a line that begins with `#`
 | `--size` | `small`, `medium` or `large`: 48, 84 or 120 squares. `fit` has a square for each letter of the list. The default is the largest of the three that it can fill, or else `fit` |
 | `--drawing` | A text file with your own shape: `#` for a square, `.` or a space for a gap, and `/`, `\` or `\|` for a stalk |
 | `--level` | `easy` (the default) has no false trails, and marks a third of the heads. `medium` allows false trails, and marks a fifth. `hard` seeks them out, and marks a tenth |
+| `--no-accents` | Shows plain capitals in the squares, and the accents only in the list |
 | `--title` | The heading of both sheets |
 | `--seed` | With the same words and options, makes the sheet that has this seed at its foot again |
 
@@ -30,6 +31,15 @@ If that can't be done, it says why and saves nothing. SUN can be read in VENUS, 
 
 The fitted pictures are drawn as text in src/fitted, and src/fitting.stet says how they're read.
 
+## Leaving the accents out of the squares
+A pupil who sees the only Ç has found LEÇON without looking for it. With `--no-accents`, the squares of both sheets show A to Z without their accents: É, È, Ê and Ë as E, Ç as C, and Ệ as E. It goes with any shape, size, drawing or level, and with stars.
+
+    echo école, élève, cahier, règle, crayon, leçon, fenêtre | tmp/main - --out tmp/school --size fit --no-accents
+
+An accent is a mark that Unicode can split from its letter. Ñ stays Ñ, and every other letter stays as it is, such as Œ, Ø, Ł, Й and Ά. The words under the grid, the "Left out" line and the messages keep their accents.
+
+The puzzle is fair by the letters that it shows. So CÔTE and CÔTÉ, which would look the same, never share a sheet. At least one is named as left out, and if both have to be on the sheet, it says so and saves nothing.
+
 ## Other languages
 It isn't told the list's language, so:
 - Capitals are Unicode's defaults. Turkish "kedi" prints as KEDI and not KEDİ, unless it's typed in capitals. Greek "πρωτεΐνη" is refused.
@@ -39,13 +49,14 @@ It isn't told the list's language, so:
 - Letters that only look alike, such as Latin C and Cyrillic С, count as different. So an easy sheet of English and Russian words usually has trails that look false.
 
 ## What's proved
-These hold for every puzzle that it makes, including fitted and starred ones. The proofs start from the list and the shape as they were read, and stop at the puzzle that's handed over to be drawn. Letters of different alphabets count as different, even if they look alike.
+These hold for every puzzle that it makes, including fitted, starred and `--no-accents` ones. The proofs start from the list and the shape as they were read, and stop at the puzzle that's handed over to be drawn. Letters of different alphabets count as different, even if they look alike.
 - There's only one way to cover the grid with the sheet's words, even if you ignore the heads or use a word twice. A palindrome that's read from its other end is the same caterpillar.
 - On an easy sheet, no word of the sheet's list can be spelled anywhere but in its right place.
 - The puzzle has only words from the list, and has the level that you asked for.
 - It has every starred word, and on a fitted shape it has every word.
 - Each word of the list is either in the puzzle or among those that are handed over to be named as left out, and never both.
-- A word's squares hold just what its line in the list says, less the spaces, hyphens and apostrophes.
+- A word's squares hold just what its line in the list says, less the spaces, hyphens and apostrophes, and with `--no-accents` less the accents on A to Z.
+- With `--no-accents`, no square has an accent on A to Z, except in Ñ. Ñ and all other letters are unchanged, and each word keeps its line in the list and its star. This trusts Unicode's tables to say what's an accent.
 - Every word of three letters or more bends, unless the first 30 tries all failed. That doesn't say that no such layout exists.
 - The grid has exactly the squares of its shape, and each square that's chosen for a head begins a word of the answer.
 - The two sheets that it saves were drawn from that one puzzle. It changes no file until both are drawn.
@@ -60,7 +71,8 @@ Every square belongs to exactly one word, and each chosen word is in the answer 
 - The text of the "Left out" line, the reasons that it gives for a refusal, and the order in which it tries the sizes.
 - That lists, stars, drawings and options are read rightly, and that the printed squares stand where `--shape`, `--size` or `--drawing` put them.
 - That the SVG files show that puzzle and its answer. Tests read both back for every shape, size and level, and for several lists and seeds. They solve the printed grid from the printed list with a separate solver, and check the marked heads, each caterpillar's letters, line, face and color, and its dot in the list.
-- That a seed makes the same sheets again, even one from before there were stars, and how many heads are marked.
+- That Unicode's tables give the right plain capital. Every letter that can be typed is compared with a separate table.
+- That a seed makes the same sheets again, even one from before there were stars or `--no-accents`, that the option changes nothing for a list with no accents, and how many heads are marked.
 - That each sheet is saved under its own name, and that a failed save, or two runs at once, never leaves a key beside another puzzle. A full disk or a read-only sheet leaves both old sheets as they were.
 
 Nothing checks the decoration (the backdrop, stalks and legs), or how wide a text is in your font.

@@ -56,6 +56,15 @@ awk 'BEGIN {
 expect_exit 0 "$PROGRAM" many --out big --drawing poster --level hard --seed 1
 expect_text out 'in 900 squares'
 
+# With accents on two vowels, the same list has plain squares and keeps them in its words.
+sed 's/e/é/g; s/o/ô/g' many > accented
+expect_exit 0 "$PROGRAM" accented --out big --drawing poster --level hard --no-accents --seed 1
+for sheet in big/puzzle.svg big/key.svg; do
+  expect_text "$sheet" '>E<'
+  expect_text "$sheet" 'É'
+  if grep -qF -e '>É<' -e '>Ô<' "$sheet"; then echo "a square of $sheet has an accent"; exit 1; fi
+done
+
 # Sixty starred words go in a poster of three pieces.
 awk 'BEGIN { for (row = 0; row < 30; row++) print "##############.########.########" }' > panels
 awk 'NR <= 60 { printf "*" } { print }' many > starred
