@@ -49,17 +49,17 @@ It isn't told the list's language, so:
 - Letters that only look alike, such as Latin C and Cyrillic С, count as different. So an easy sheet of English and Russian words usually has trails that look false.
 
 ## What's proved
-These hold for every puzzle that it makes, including fitted, starred and `--no-accents` ones. The proofs start from the list and the shape as they were read, and stop at the puzzle that's handed over to be drawn. Letters of different alphabets count as different, even if they look alike.
+These hold for every puzzle that it makes, including fitted, starred and `--no-accents` ones. Reading your list and shape, and turning the puzzle into SVG, are only tested. Letters of different alphabets count as different, even if they look alike.
 - There's only one way to cover the grid with the sheet's words, even if you ignore the heads or use a word twice. A palindrome that's read from its other end is the same caterpillar.
-- On an easy sheet, no word of the sheet's list can be spelled anywhere but in its right place.
-- The puzzle has only words from the list, and has the level that you asked for.
+- If you ask for an easy sheet, none of its words can be spelled anywhere but in its right place. That a hard sheet has false trails, and how many heads each level marks, are only tested.
+- The puzzle has only words from your list.
 - It has every starred word, and on a fitted shape it has every word.
-- Each word of the list is either in the puzzle or among those that are handed over to be named as left out, and never both.
-- A word's squares hold just what its line in the list says, less the spaces, hyphens and apostrophes, and with `--no-accents` less the accents on A to Z.
-- With `--no-accents`, no square has an accent on A to Z, except in Ñ. Ñ and all other letters are unchanged, and each word keeps its line in the list and its star. This trusts Unicode's tables to say what's an accent.
-- Every word of three letters or more bends, unless the first 30 tries all failed. That doesn't say that no such layout exists.
-- The grid has exactly the squares of its shape, and each square that's chosen for a head begins a word of the answer.
-- The two sheets that it saves were drawn from that one puzzle. It changes no file until both are drawn.
+- Each word of your list is either in the puzzle or counted as left out, and never both. Printing the "Left out" line is only tested.
+- A word's squares spell it as it's listed under the grid, less any spaces, hyphens and apostrophes, and less the accents that `--no-accents` hides.
+- With `--no-accents`, no square has an accent on A to Z, except in Ñ. No other letter changes, and the listed words keep their accents. This trusts Unicode's tables to say what's an accent.
+- If the puzzle is found in the first 30 tries, every word of three letters or more bends. After that, any of them may be straight, with no warning, even where they could all have bent.
+- The grid has exactly the squares of its shape, and each marked head begins a word of the answer.
+- The puzzle sheet and the key are drawn from the same puzzle, and no file is changed until both are drawn.
 
 ## What's checked on every run
 Every square belongs to exactly one word, and each chosen word is in the answer once, through side-by-side squares. The check is proved to let nothing else through. If it ever failed, the command would crash and save nothing.
