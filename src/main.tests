@@ -541,6 +541,47 @@ test "words that clash without their accents are named with them" with scenarios
   })
 }
 
+test "of words that differ only in their apostrophes, one is on the sheet and the rest are named"
+    with scenarios {
+  (given, level, seed, unused, used) = each(
+    ("well, *we'll, boat, snail\n", Level.easy, 1, "WELL, SNAIL", "BOAT WE'LL"),
+    ("boys, boy's, *boys', boy’s, girl\n", Level.medium, 3, "BOYS, BOY'S", "BOYS' GIRL"),
+  )
+  with_tool(() => {
+    write_file("box", "####\n####\n")
+    footer = "2 words in 8 squares, {level.name}, seed {seed}"
+    expect run_command("- -o out --drawing box --level {level.name} --seed {seed}", input: given)
+      == CommandResult { stdout: "Saved puzzle.svg and key.svg: {footer}\nLeft out: {unused}\n" }
+    expect saved_words(level).join(" ") == used
+  })
+}
+
+test "if two such words have to be on the sheet, it names both and saves nothing" with scenarios {
+  (arguments, given, squares) = each(
+    ("--size fit --level hard", "well, we'll, there, their, they're, where, wear, hear\n", 37),
+    ("--size small", "{garden}*well, *we'll", 48),
+  )
+  with_tool(() => {
+    expect run_command("- -o out {arguments} --seed 2", input: given) == refusal(
+      1,
+      "can't fill {squares} squares: WELL can also be read as WE'LL, so they can't share a sheet at any level. Take one off the list",
+    )
+    expect read_file("out/puzzle.svg") is none and read_file("out/key.svg") is none
+  })
+}
+
+test "entries with the same capitals are one word, whatever their spaces or kind of apostrophe"
+    with scenarios {
+  with_tool(() => {
+    given = "Maße, *Masse, sea horse, Seahorse, don't, don’t, octopus, dolphin\n"
+    expect run_command("- -o out --size fit --seed 4", input: given) == CommandResult {
+      stdout: "Saved puzzle.svg and key.svg: 5 words in 31 squares, easy, seed 4\n",
+    }
+
+    expect saved_words(:easy) == ["DOLPHIN", "DON'T", "MASSE", "OCTOPUS", "SEA HORSE"]
+  })
+}
+
 test "a sheet of one word still has a marked head" with scenarios {
   level = each(Level.all)
   with_tool(() => {

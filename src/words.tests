@@ -49,6 +49,11 @@ test "a word that's given twice is kept once" {
   expect labels("ladybug\nLady Bug\nLADY-BUG") == ["LADYBUG"]
 }
 
+test "words whose capitals would be the same can be told apart by typing the capitals" {
+  expect labels("Maße, Masse, ılık, ilik") == ["MASSE", "ILIK"]
+  expect labels("MAẞE, Masse, ılık, İLİK") == ["MAẞE", "MASSE", "ILIK", "İLİK"]
+}
+
 test "an accented letter takes one square, however it was typed" {
   expect Word.parse(each("araña", "aran\u{303}a"))?.letters == "ARAÑA".char_list()
 }
