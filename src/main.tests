@@ -582,6 +582,58 @@ test "entries with the same capitals are one word, whatever their spaces or kind
   })
 }
 
+type Stem = boys | well
+type Place = Int where 0 <= it <= 4
+type Style = plain | capitals | curly | spaced | hyphenated
+
+// An entry of a list. Its stem and the place of its apostrophe say which word it is.
+data Typed { stem: Stem, apostrophe: Place?, style: Style, is_starred: Bool }
+
+fn Typed.word(self) -> Text {
+  var word = @stem.name.upper_ascii()
+  if @apostrophe is some(at) { word.insert(at, "'") }
+  word
+}
+
+fn Typed.text(self) -> Text {
+  lower = @word().lower_ascii()
+  spelling: Text = match @style {
+    :plain => lower
+    :capitals => @word()
+    :curly => lower.replace("'", "’")
+    :spaced => "{lower[..2]} {lower[2..]}"
+    :hyphenated => "{lower[..3]}-{lower[3..]}"
+  }
+
+  if @is_starred { "*{spelling}" } else { spelling }
+}
+
+test "each word is on the sheet or named, however it was typed, and no star is lost" (
+  entries: [Typed; 4],
+) with scenarios {
+  (given, starred) = (
+    Set.of(entries.map(entry => entry.word()) + ["CRAB", "NEWT", "FROG", "DUCK"]),
+    entries.filter(entry => entry.is_starred),
+  )
+  with_tool(() => {
+    write_file("boxes", "##.##.##.##\n##.##.##.##\n")
+    list = "{entries.map(entry => entry.text()).join(", ")}, crab, newt, frog, duck"
+    outcome = run_command("- -o out --drawing boxes --seed 1", input: list)
+    if starred.any(a => starred.any(b => a.stem == b.stem and a.apostrophe != b.apostrophe)) {
+      expect outcome.exit_code == 1 and read_file("out/puzzle.svg") is none
+      return
+    }
+
+    report = outcome.stdout.lines()[1].trim_prefix("Left out: ")
+    [used, unused] = [saved_words(:easy).join(","), "{report}"].map(names => {
+      names.replace(" ", "").replace("-", "").replace("’", "'").split(',').map(name => "{name}")
+    }) else panic("there are two lists")
+
+    expect (used + unused).sorted() == given.keys().sorted()
+    expect starred.all(entry => used.has(entry.word()))
+  })
+}
+
 test "a sheet of one word still has a marked head" with scenarios {
   level = each(Level.all)
   with_tool(() => {

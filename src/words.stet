@@ -26,6 +26,13 @@ spec fn spelling_of(label: Str) -> [Char] { label.char_list().filter(c => not ta
 
 spec fn takes_no_square(c: Char) -> Bool { c == ' ' or c == '-' or c == '\'' or c == '’' }
 
+// Their labels differ only in spaces, hyphens or the kind of apostrophe.
+spec fn is_same_word(a: Word, b: Word) -> Bool { bare(a.label) == bare(b.label) }
+
+spec fn bare(label: Str) -> [Char] {
+  label.char_list().filter(c => c != ' ' and c != '-').map(c => if c == '’' { '\'' } else { c })
+}
+
 // It isn't Ñ or one of A to Z, but Unicode splits it into one of those and some marks.
 pub spec fn has_accent_to_hide(c: Char) -> Bool {
   c is not 'Ñ' | 'A'..='Z' and base_of(c) is 'A'..='Z'
@@ -85,26 +92,51 @@ fn is_visible_letter(c: Char) -> Bool {
   unicode.is_letter(c) and not unicode.is_default_ignorable(c)
 }
 
-// Reads words that are parted by commas, tabs or line breaks, and skips lines that begin with #. Of
-// two entries with the same letters, it keeps the first, which is starred if either is.
+// Reads words that are parted by commas, tabs or line breaks, and skips lines that begin with #.
 pub fn parse_list(text: Str) -> List<Word> {
   claim if succeeds {
     every word in result { not word.hides_accents }
   }
 
-  var words = List<Word>(), positions = Map<List<Char>, Int>()
+  var entries = List<Word>()
   for index, line in lines_of(text) {
     if line.trim().starts_with("#") { continue }
     for part in line.split_in(separators) {
       entry = unicode.trim(part)
       if entry.is_empty() { continue }
       word = Word.parse(entry) else fail NotAWord { line_number: index + 1, entry }
-      if positions.get(word.letters) is some(at) {
-        if word.is_starred { words[at].is_starred = true }
-      } else {
-        positions[word.letters] = words.size
-        words.push(word)
-      }
+      entries.push(word)
+    }
+  }
+
+  without_repeats(entries)
+}
+
+// Of two entries for one word, it keeps the first, which is starred if either is.
+fn without_repeats(entries: [Word]) -> List<Word> {
+  // No entry is lost, and nor is its star.
+  claim every entry in entries {
+    any word in result {
+      is_same_word(word, entry) and if entry.is_starred { word.is_starred }
+    }
+  }
+
+  // No word is there twice, so none can be both on the sheet and left out.
+  claim every i in 0..result.size {
+    every j in 0..i { not is_same_word(result[j], result[i]) }
+  }
+
+  claim if entries.all(entry => not entry.hides_accents) {
+    result.all(word => not word.hides_accents)
+  }
+
+  var words = List<Word>(), positions = Map<List<Char>, Int>()
+  for entry in entries {
+    if positions.get(entry.letters) is some(at) {
+      if entry.is_starred { words[at].is_starred = true }
+    } else {
+      positions[entry.letters] = words.size
+      words.push(entry)
     }
   }
 
