@@ -11,16 +11,16 @@ None.
 5. The sheet has only words that I gave.
 6. The key and the marked heads show the answer to the grid that's printed.
 7. Every word that I starred, and on a fitted shape every word that I gave, is on the sheet, or else nothing is saved.
-8. Each word of my list is either on the sheet or named as left out, and never both.
+8. Each word of my list is either on the sheet or named as left out, and never both. WELL and WE'LL are two words.
 9. Fitted and starred sheets keep every rule that other sheets keep. So do `--no-accents` sheets, by the letters that their squares show.
 10. With `--no-accents`, no square shows an accent on A to Z, except in Ñ, and the listed words keep all of theirs.
-11. Without `--no-accents`, or with a list that has no accents, a seed and options give the same two files as before there was that option.
+11. A seed and options give the same grid, heads and answer as in earlier versions, unless my list has words that differ only in their apostrophes. The list's order, the size and placing of text, and Georgian's letters may differ.
 
 ## Other rules
 - Words are printed in capitals, and listed in alphabetical order. Spaces, hyphens and apostrophes (' and ’) are listed but take no square.
 - Any kind of line break parts two words, including a lone CR and a word processor's soft break. Spaces don't, however many there are.
 - An entry with anything else that isn't a letter is refused. That includes an invisible filler, and a combining mark that doesn't join its letter into one character, as in most Hindi or Thai words. `--no-accents` doesn't let such a mark in, even on A to Z, as in Yoruba Ẹ́.
-- Entries with the same letters and accents count as one word, with the first one's spelling. It's starred if any of them is.
+- Entries with the same capitals, accents and apostrophes count as one word, with the first one's spelling. It's starred if any of them is.
 - With `--no-accents`, words that differ only in their accents (CÔTE, CÔTÉ) are still two words, each with its own star. They could trade places, so they never share a sheet. Other clashes go by the plain letters too, so ÉTÉ can be read in TÊTE.
 - One `*` before an entry stars it, with or without spaces after it. A star anywhere else, two stars or a star alone is refused.
 - A "listed word" is one on the sheet. So an easy sheet may hold PLANT when ANT was in the file and was left out.
@@ -33,9 +33,8 @@ None.
 - A fitted shape has as many squares as the list has letters, from 30 to 300. It's one piece with no holes, and has its picture's color and any stalk or feelers. All but the leaf are the same left and right, but for one square at most.
 - With no `--size` or `--drawing`, it tries large, medium and small, and then fit if the list has 30 to 300 letters. If all fail, it gives the reason for the last that had room for the starred words, or for large if none had.
 - A word is needed if it's starred or the size is fit. An unstarred word that can't share the sheet with a starred one is left out, unless the size is fit.
-- If needed words can't share a sheet, it names them, and says if the medium level allows them. Words that no level allows are named first.
+- If needed words can't share a sheet, it names them, and says if the medium level allows them. Words that no level allows are named first. Too many letters for the shape, or too few for fit, is reported ahead of that, even for `*well, *we'll`.
 - If the starred words have more letters than the shape has squares, it gives both numbers, before any other reason. If they can't be shared among a drawing's pieces, it says so. It doesn't advise adding words when the needed words are the trouble.
 - A second line, such as `Left out: MOTH, SEA HORSE`, names the words that aren't on the sheet, in the list's order. The sheets don't show it.
-- A list with no stars that made a puzzle before there were stars and fit gets the same two files from the same seed and options.
 - The number of marked heads is rounded up, so there's always one.
 - A run replaces puzzle.svg and key.svg in its folder. They keep their permissions. If it can't make a puzzle, if there's no room for both new sheets beside the old, or if either is read-only or a link, it leaves them alone. A crash or a disk error while they're being swapped may leave a puzzle with no key.

@@ -29,6 +29,8 @@ It exits with 1 if it can't make a puzzle of the words, 2 for bad input, and 3 i
 
 If that can't be done, it says why and saves nothing. SUN can be read in VENUS, so they need the medium or hard level. No level allows WOLF with FLOW, or SUNFLOWER with both SUN and FLOWER.
 
+Entries that differ only in case, spaces, hyphens or the kind of apostrophe (' or ’) are one word. Entries whose apostrophes differ, as in BOYS, BOY'S and BOYS', are different words, each with its own star. They'd fill the same squares, so they never share a sheet. If two have to be on it, it names both and saves nothing.
+
 The fitted pictures are drawn as text in src/fitted, and src/fitting.stet says how they're read.
 
 ## Leaving the accents out of the squares
@@ -43,6 +45,7 @@ The puzzle is fair by the letters that it shows. So CÔTE and CÔTÉ, which woul
 ## Other languages
 It isn't told the list's language, so:
 - Capitals are Unicode's defaults. Turkish "kedi" prints as KEDI and not KEDİ, unless it's typed in capitals. Greek "πρωτεΐνη" is refused.
+- Entries with the same capitals are one word, such as Maße and Masse, or ılık and ilik. Typing MAẞE or İLİK avoids that.
 - A word is refused if it has a combining mark that doesn't join its letter into one character, as most Hindi and Thai words do.
 - An accented letter is listed after its plain one. That suits Ñ, but puts French ÉCOLE after ESCARGOT.
 - The marks ʼ and ʻ take a square. That suits Hawaiian, but not an English DONʼT that was typed with one.
@@ -55,6 +58,7 @@ These hold for every puzzle that it makes, including fitted, starred and `--no-a
 - The puzzle has only words from your list.
 - It has every starred word, and on a fitted shape it has every word.
 - Each word of your list is either in the puzzle or counted as left out, and never both. Printing the "Left out" line is only tested.
+- Merging repeats loses no word and no star, and leaves no word there twice. It only merges entries whose capitals are the same but for spaces, hyphens or the kind of apostrophe.
 - A word's squares spell it as it's listed under the grid, less any spaces, hyphens and apostrophes, and less the accents that `--no-accents` hides.
 - With `--no-accents`, no square has an accent on A to Z, except in Ñ. No other letter changes, and the listed words keep their accents. This trusts Unicode's tables to say what's an accent.
 - If the puzzle is found in the first 30 tries, every word of three letters or more bends. After that, any of them may be straight, with no warning, even where they could all have bent.

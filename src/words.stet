@@ -131,16 +131,31 @@ fn without_repeats(entries: [Word]) -> List<Word> {
   }
 
   var words = List<Word>(), positions = Map<List<Char>, Int>()
-  for entry in entries {
-    if positions.get(entry.letters) is some(at) {
+  for done, entry in entries {
+    invariant every key, at in positions { 0 <= at < words.size and bare(words[at].label) == key }
+    invariant every at, word in words { positions.get(bare(word.label)) == at }
+    invariant every earlier in entries[..done] {
+      positions.get(bare(earlier.label)) is some(at)
+        and if earlier.is_starred { words[at].is_starred }
+    }
+
+    identity = entry.identity()
+    if positions.get(identity) is some(at) {
       if entry.is_starred { words[at].is_starred = true }
     } else {
-      positions[entry.letters] = words.size
+      positions[identity] = words.size
       words.push(entry)
     }
   }
 
   words
+}
+
+// Its apostrophes tell WE'LL from WELL, though their squares are the same.
+fn Word.identity(self) -> List<Char> {
+  claim result == bare(@label)
+
+  @label.char_list().filter(c => c is not ' ' | '-').map(c => if c == '’' { '\'' } else { c })
 }
 
 // Returns the words of the list that weren't used, in the list's order.
