@@ -409,6 +409,40 @@ test "words with spaces, hyphens, apostrophes or accents are listed as given, an
   })
 }
 
+const contractions = "I’m, I’ll, if, into, it, don’t, donut, we’re, went, west, can’t, candy\n"
+
+const alphabets = "cygne, cœur, corde, œuf, oiseau, escargot, école, ñu, nube, ławka, lune, "
+  + "ёж, еда, йогурт, игра, єнот, άλογο, αετός\n"
+
+test "both sheets list their words in alphabetical order, with or without --no-accents"
+    with scenarios {
+  (given, level, seed, footer, listed) = each(
+    (
+      contractions,
+      Level.medium,
+      1,
+      "12 words in 43 squares, medium, seed 1",
+      "CANDY CAN’T DON’T DONUT IF I’LL I’M INTO IT WENT WE’RE WEST",
+    ),
+    (
+      alphabets,
+      Level.easy,
+      6,
+      "18 words in 80 squares, easy, seed 6",
+      "CŒUR CORDE CYGNE ÉCOLE ESCARGOT LUNE ŁAWKA NUBE ÑU ŒUF OISEAU ΑΕΤΌΣ ΆΛΟΓΟ ЕДА ЁЖ ЄНОТ ИГРА ЙОГУРТ",
+    ),
+  )
+  no_accents = each(false, true)
+  with_tool(() => {
+    option = if no_accents { " --no-accents" } else { "" }
+    expect run_command(
+      "- -o out --size fit --level {level.name} --seed {seed}{option}",
+      input: given,
+    ) == CommandResult { stdout: "Saved puzzle.svg and key.svg: {footer}\n" }
+    expect saved_sheets(level, no_accents).0.list.map(entry => entry.label).join(" ") == listed
+  })
+}
+
 // Returns the saved sheets' list, and what their caterpillars spell, in alphabetical order.
 fn saved_without_accents(level: Level) -> (Text, Text) {
   (puzzle, answers) = saved_sheets(level, no_accents: true)
