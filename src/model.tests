@@ -92,3 +92,34 @@ pub fn plain(letter: Char) -> Char {
   family = families.first_where(family => family.contains("{letter}")) else return letter
   family.char_list()[0]
 }
+
+// Some letters in the list's order, each followed by accented forms that have the same place. Œ has
+// no place of its own.
+pub const alphabet: List<Text> = [
+  "AÀÅ", "EÉỆ", "F", "LĽ", "Ł", "M", "NŃ", "Ñ", "OÔƠ", "P", "Z", "ÆǼ", "ØǾ", "ΑΆἈ", "Β", "ΩΏ", "Ђ",
+  "Ј", "А", "ГЃ", "Ґ", "Д", "ЕЀЁ", "Є", "Ж", "ИЍӢ", "І", "Ї", "Й", "КЌ", "УЎ", "Ф", "ა", "かが",
+  "中", "가", "각",
+]
+
+fn places_of(letters: [Char]) -> List<Int> {
+  letters
+    .flat_map(letter => "{letter}".replace("Œ", "OE").char_list())
+    .map(
+      letter => alphabet.find_where(forms => forms.contains("{letter}")) else panic("it's listed")
+    )
+}
+
+// Says whether the first word has to be listed before the second. They're of the letters above.
+pub fn comes_before(first: Str, second: Str) -> Bool {
+  [a, b] = [first, second].map(word => word.char_list().filter(c => not " -'’".contains("{c}")))
+    else panic("there are two")
+  if places_of(a) != places_of(b) { return places_of(a) < places_of(b) }
+  for at, letter in a {
+    if letter == b[at] { continue }
+    if alphabet.any(forms => forms.starts_with("{letter}")) { return true }
+    if alphabet.any(forms => forms.starts_with("{b[at]}")) { return false }
+    return letter < b[at]
+  }
+
+  false
+}

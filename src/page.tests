@@ -1,3 +1,5 @@
+import random
+import ./model
 import ./printed { read_sheet }
 
 test "every word of a long list has its own place on the page" {
@@ -10,4 +12,28 @@ test "every word of a long list has its own place on the page" {
   sheet = Page { corner: "", title: "", instructions: [], picture: [], entries, footer: "" }
   expect read_sheet(sheet.svg(Shape.parse("#"))).list.map(entry => entry.label)
     == entries.map(entry => entry.label)
+}
+
+fn listed(labels: [Text]) -> List<Text> {
+  entries = labels.map(label => Entry { label, color: "white" })
+  sheet = Page { corner: "", title: "", instructions: [], picture: [], entries, footer: "" }
+  read_sheet(sheet.svg(Shape.parse("#"))).list.map(entry => entry.label)
+}
+
+// Each list is made of a few letters that are neighbors, so that it's full of ties and prefixes.
+test "the list is in alphabetical order, whatever order its words come in" {
+  neighbors = model.alphabet.chunks(3).map(forms => forms.join(""))
+    + model.alphabet[1..].chunks(3).map(forms => forms.join(""))
+    + ["OÔƠŒEÉ", "OŒEFP", model.alphabet.join("")]
+  letters = each(neighbors).char_list()
+  var rng = random.new(each(0..3)), labels = Map<List<Char>, Text>()
+  for _ in 0..60 {
+    word = List.filled_by(rng.between(1, 3), _ => letters[rng.below(letters.size)])
+    labels[word] =
+      word.map(letter => "{letter}{["", "", " ", "-", "'", "’"][rng.below(6)]}").join("")
+  }
+
+  list = listed(labels.values())
+  expect list.sorted() == labels.values().sorted() and listed(labels.values().reversed()) == list
+  for at in 1..list.size { expect model.comes_before(list[at - 1], list[at]) }
 }
