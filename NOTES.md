@@ -15,9 +15,11 @@ None.
 9. Fitted and starred sheets keep every rule that other sheets keep. So do `--no-accents` sheets, by the letters that their squares show.
 10. With `--no-accents`, no square shows an accent on A to Z, except in Ñ, and the listed words keep all of theirs.
 11. A seed and options give the same grid, heads and answer as in earlier versions, unless my list has words that differ only in their apostrophes. The list's order, the size and placing of text, and Georgian's letters may differ.
+12. Both sheets list their words in the order that README.md gives, whatever order I typed them in, with or without `--no-accents`.
 
 ## Other rules
-- Words are printed in capitals, and listed in alphabetical order. Spaces, hyphens and apostrophes (' and ’) are listed but take no square.
+- Words are printed in capitals. Spaces, hyphens and apostrophes (' and ’) are listed but take no square.
+- In the list's order, an accent is any mark that Unicode can split from its letter, so Japanese が is listed as か. On a tie, Œ isn't a plain letter, so COEUR comes before CŒUR.
 - Any kind of line break parts two words, including a lone CR and a word processor's soft break. Spaces don't, however many there are.
 - An entry with anything else that isn't a letter is refused. That includes an invisible filler, and a combining mark that doesn't join its letter into one character, as in most Hindi or Thai words. `--no-accents` doesn't let such a mark in, even on A to Z, as in Yoruba Ẹ́.
 - Entries with the same capitals, accents and apostrophes count as one word, with the first one's spelling. It's starred if any of them is.

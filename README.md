@@ -47,7 +47,7 @@ It isn't told the list's language, so:
 - Capitals are Unicode's defaults. Turkish "kedi" prints as KEDI and not KEDİ, unless it's typed in capitals. Greek "πρωτεΐνη" is refused.
 - Entries with the same capitals are one word, such as Maße and Masse, or ılık and ilik. Typing MAẞE or İLİK avoids that.
 - A word is refused if it has a combining mark that doesn't join its letter into one character, as most Hindi and Thai words do.
-- An accented letter is listed after its plain one. That suits Ñ, but puts French ÉCOLE after ESCARGOT.
+- The list under the grid has one order for all languages. It goes letter by letter, skips spaces, hyphens and apostrophes, ignores accents and reads Œ as OE. Ł comes after L, Ñ after N, Ґ after Г, Є after Е, and І, Ї and Й after И. Other letters keep Unicode's order. On a tie, the first letter that differs decides, and a plain one comes first. So Swedish Å is listed as A, Belarusian Ў as У, and Æ and Ø come after Z.
 - The marks ʼ and ʻ take a square. That suits Hawaiian, but not an English DONʼT that was typed with one.
 - Letters that only look alike, such as Latin C and Cyrillic С, count as different. So an easy sheet of English and Russian words usually has trails that look false.
 
@@ -75,6 +75,7 @@ Every square belongs to exactly one word, and each chosen word is in the answer 
 - The text of the "Left out" line, the reasons that it gives for a refusal, and the order in which it tries the sizes.
 - That lists, stars, drawings and options are read rightly, and that the printed squares stand where `--shape`, `--size` or `--drawing` put them.
 - That the SVG files show that puzzle and its answer. Tests read both back for every shape, size and level, and for several lists and seeds. They solve the printed grid from the printed list with a separate solver, and check the marked heads, each caterpillar's letters, line, face and color, and its dot in the list.
+- The order of the list under the grid. Drawn lists in several alphabets are compared with a separate model of the rule.
 - That Unicode's tables give the right plain capital. Every letter that can be typed is compared with a separate table.
 - That a seed makes the same sheets again, even one from before there were stars or `--no-accents`, that the option changes nothing for a list with no accents, and how many heads are marked.
 - That each sheet is saved under its own name, and that a failed save, or two runs at once, never leaves a key beside another puzzle. A full disk or a read-only sheet leaves both old sheets as they were.

@@ -481,7 +481,7 @@ test "--no-accents takes the accents out of the squares, and nowhere else" with 
       Level.medium,
       "cœur, smørrebrød, Łódź, йогурт, crème brûlée\n",
       "5 words in 35 squares, medium, seed 4\n",
-      "CRÈME BRÛLÉE, CŒUR, SMØRREBRØD, ŁÓDŹ, ЙОГУРТ",
+      "CŒUR, CRÈME BRÛLÉE, ŁÓDŹ, SMØRREBRØD, ЙОГУРТ",
       "CREMEBRULEE CŒUR SMØRREBRØD ŁODZ ЙОГУРТ",
     ),
   )

@@ -1,6 +1,7 @@
 // What the puzzle and its key have in common: the page, the shape's backdrop and the word list.
 import markup
 import unicode
+import ./ordering { alphabetical_key }
 import ./shapes { Shape }
 import ./squares { Square }
 
@@ -118,7 +119,7 @@ fn word_list(entries: [Entry]) -> List<Html> {
   rows = entries.size.ceil_div(fitting(text_width, size * ems))
   left = 400.0 - F64(entries.size.ceil_div(rows)) * size * ems / 2.0 + size
   var lines = List<Html>()
-  for at, entry in entries.sorted_by(entry => unicode.nfd(entry.label)) {
+  for at, entry in entries.sorted_by(entry => alphabetical_key(entry.label)) {
     x = left + F64(at / rows) * size * ems
     y = F64(list_top) + (F64(at % rows) * 1.5 + 1.0) * size
     lines.push("""

@@ -61,9 +61,13 @@ pub data NotAWord { line_number: Int, entry: Text }
 pub fn Word.parse(entry: Str) -> Word? {
   spelling = entry.strip_prefix("*") else entry
   label = unicode.nfc(unicode.upper(unicode.words(spelling).join(" ")))
-  letters = label.char_list().filter(c => c is not ' ' | '-' | '\'' | '’')
+  letters = letters_of(label)
   if letters.is_empty() or not letters.all(is_visible_letter) { return none }
   Word { label, letters, is_starred: entry.starts_with("*") }
+}
+
+pub fn letters_of(label: Str) -> List<Char> {
+  label.char_list().filter(c => c is not ' ' | '-' | '\'' | '’')
 }
 
 // Takes the accents out of the word's squares, and leaves them in its label.
