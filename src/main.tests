@@ -668,6 +668,18 @@ test "each word is on the sheet or named, however it was typed, and no star is l
   })
 }
 
+test "Georgian is printed in its ordinary letters" with scenarios {
+  with_tool(() => {
+    write_file("box", "####\n####\n")
+    expect run_command("- -o out --drawing box --seed 8", input: "კატა, ღორი, ძროხა, ᲙᲐᲢᲐ\n")
+      == CommandResult {
+        stdout: "Saved puzzle.svg and key.svg: 2 words in 8 squares, easy, seed 8\nLeft out: ძროხა\n",
+      }
+
+    expect saved_words(:easy) == ["კატა", "ღორი"]
+  })
+}
+
 test "a sheet of one word still has a marked head" with scenarios {
   level = each(Level.all)
   with_tool(() => {
