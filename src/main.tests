@@ -680,6 +680,30 @@ test "Georgian is printed in its ordinary letters" with scenarios {
   })
 }
 
+const georgian = "აბგდევზთიკლმნოპჟრსტუფქღყშჩცძწჭხჯჰჱჲჳჴჵჶჷჸჹჺჽჾჿ"
+const georgian_capitals = "ᲐᲑᲒᲓᲔᲕᲖᲗᲘᲙᲚᲛᲜᲝᲞᲟᲠᲡᲢᲣᲤᲥᲦᲧᲨᲩᲪᲫᲬᲭᲮᲯᲰᲱᲲᲳᲴᲵᲶᲷᲸᲹᲺᲽᲾᲿ"
+
+test "every Georgian letter is ordinary on the sheets and in the messages, in either form"
+    with scenarios {
+  at = each(0..georgian.char_count())
+  (shown, typed) = (georgian.char_list()[at], each(georgian, georgian_capitals).char_list()[at])
+  with_tool(() => {
+    write_file("pair", "##")
+    arguments = "- -o out --drawing pair --seed 1 --title a{typed}"
+    expect run_command(arguments, input: "o{typed}, el{typed}").stdout.lines()[1]
+      == "Left out: EL{shown}"
+    expect saved_words(:easy) == ["O{shown}"]
+    for name in ["puzzle", "key"] {
+      expect read_file("out/{name}.svg") is some(svg) and svg.contains(">a{shown}<")
+    }
+
+    expect run_command("- -o out", input: "*o{typed}, *{typed}o").stderr
+      .contains("O{shown} can also be read as {shown}O")
+    expect run_command("- -o out", input: "o{typed}2")
+      == refusal(2, "line 1 of the word list: \"o{shown}2\" isn't made of letters")
+  })
+}
+
 test "a sheet of one word still has a marked head" with scenarios {
   level = each(Level.all)
   with_tool(() => {
