@@ -45,6 +45,7 @@ The puzzle is fair by the letters that it shows. So CÔTE and CÔTÉ, which woul
 ## Other languages
 It isn't told the list's language, so:
 - Capitals are Unicode's defaults. Turkish "kedi" prints as KEDI and not KEDİ, unless it's typed in capitals. Greek "πρωτεΐνη" is refused.
+- Georgian is printed in its ordinary letters, even if it's typed in capitals.
 - Entries with the same capitals are one word, such as Maße and Masse, or ılık and ilik. Typing MAẞE or İLİK avoids that.
 - A word is refused if it has a combining mark that doesn't join its letter into one character, as most Hindi and Thai words do.
 - The list under the grid has one order for all languages. It goes letter by letter, skips spaces, hyphens and apostrophes, ignores accents and reads Œ as OE. Ł comes after L, Ñ after N, Ґ after Г, Є after Е, and І, Ї and Й after И. Other letters keep Unicode's order. On a tie, the first letter that differs decides, and a plain one comes first. So Swedish Å is listed as A, Belarusian Ў as У, and Æ and Ø come after Z.

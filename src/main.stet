@@ -11,6 +11,7 @@ import ./shapes { Picture, Scale, Shape }
 import ./sheet
 import ./words {
   Word, are_among, are_plain, has_accent_to_hide, left_out, letter_count, parse_list, shown_plain,
+  with_ordinary_georgian,
 }
 
 // Only `save` changes a file.
@@ -90,8 +91,9 @@ fn read_words(path: Path?, no_accents: Bool) -> List<Word> {
 
   text = read_text(path, "word list")
   list = parse_list(text) catch e {
+    entry = with_ordinary_georgian(e.entry)
     fail Failure.bad_input(
-      "line {e.line_number} of the word list: \"{e.entry}\" isn't made of letters"
+      "line {e.line_number} of the word list: \"{entry}\" isn't made of letters"
     )
   }
 
@@ -240,8 +242,9 @@ fn run(options: Options) {
   seed = options.seed else Random.below(1_000_000)
   (puzzle, shape) = fill_first(shapes_for(options, letter_count(list)), list, options.level, seed)
   footer = "{puzzle.words.size.with_noun("word", "words")} in {shape.squares.size.with_noun("square", "squares")}, {options.level.name}, seed {seed}"
-  puzzle_svg = sheet.draw(puzzle, shape, options.title, footer)
-  key_svg = key.draw(puzzle, shape, options.title, footer)
+  title = with_ordinary_georgian(options.title)
+  puzzle_svg = sheet.draw(puzzle, shape, title, footer)
+  key_svg = key.draw(puzzle, shape, title, footer)
   save(options.out.path(), puzzle_svg, key_svg) catch e { fail Failure.not_saved("{e}") }
   report_saved(footer, left_out(list, puzzle.words))
 }
