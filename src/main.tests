@@ -704,6 +704,30 @@ test "every Georgian letter is ordinary on the sheets and in the messages, in ei
   })
 }
 
+const wide_words =
+  "защищающий, арбуз, еда, игра, йогурт, яблоко, банан, шиншилла, мошка, жужжащий, "
+    + "широта, шишка, кошка, собака, лошадь, корова, медведь, белка\n"
+
+test "wide letters stay within the margins, and clear of the next column" with scenarios {
+  title = "ШИШКИ ШИНШИЛЛЫ И ЖУЖЖАЩИЕ МОШКИ ЮЖНЫХ ШИРОТ"
+  (title_ems, word_ems) = (37.74, 8.61)  // These were measured in DejaVu Sans.
+  with_tool(() => {
+    expect run_command("- -o out --size fit --seed 1 --title '{title}'", input: wide_words)
+      == CommandResult {
+        stdout: "Saved puzzle.svg and key.svg: 18 words in 106 squares, easy, seed 1\n",
+      }
+
+    (puzzle, answers) = saved_sheets(:easy)
+    for printed in [puzzle, answers] {
+      expect printed.title_size * title_ems <= 700.0
+      word =
+        printed.list.first_where(entry => entry.label == "ЗАЩИЩАЮЩИЙ") else panic("it's listed")
+      end = word.start + word.size * word_ems
+      expect end <= 750.0 and printed.list.all(other => other.left <= word.left or end < other.left)
+    }
+  })
+}
+
 test "a sheet of one word still has a marked head" with scenarios {
   level = each(Level.all)
   with_tool(() => {

@@ -82,28 +82,47 @@ fn caterpillar_of(group: Element) -> Caterpillar {
   Caterpillar { segments: group.of_class("square").map(square => cell_of(square)), lines }
 }
 
-pub data Listed { label: Text, dot: Text }
+// A line's dot begins at `left`, and its label at `start`, in print of this size.
+pub data Listed { label: Text, dot: Text, left: F64, start: F64, size: F64 }
+
+fn listed_of(row: Element) -> Listed {
+  [x, _, scale] = row.numbers("transform") else panic("a line is moved and scaled")
+  (dot, text) = (row.only("circle"), row.only("text"))
+  radius = dot.numbers("r")[0] + dot.numbers("stroke-width")[0] / 2.0
+  Listed {
+    label: text.text,
+    dot: dot.attribute("fill"),
+    left: x + scale * (dot.numbers("cx")[0] - radius),
+    start: x + scale * text.numbers("x")[0],
+    size: scale * text.numbers("font-size")[0],
+  }
+}
 
 pub fn Listed.letters(self, no_accents: Bool) -> List<Char> {
   letters = @label.char_list().filter(c => not " -'’".char_list().has(c))
   if no_accents { letters.map(letter => model.plain(letter)) } else { letters }
 }
 
-pub data Printed { cells: List<Cell>, caterpillars: List<Caterpillar>, list: List<Listed> }
+pub data Printed {
+  cells: List<Cell>,
+  caterpillars: List<Caterpillar>,
+  list: List<Listed>,
+  title_size: F64,
+}
 
 pub fn read_sheet(svg: Str) -> Printed {
   page = parse(svg)
   picture = page.only("svg")
   cells = picture.of_class("square").map(square => cell_of(square))
+  title = page.named("text").first_where(text => text.attribute("font-weight") == "bold")
+    else panic("it has no title")
   expect_in_view(cells, picture)
   expect_room_for_list(page.named("g"), picture)
   Printed {
     cells,
     caterpillars: picture.of_class("caterpillar").map(group => caterpillar_of(group)),
-    list: page.named("g").map(row => Listed {
-      label: row.only("text").text,
-      dot: row.only("circle").attribute("fill"),
-    }),
+    list: page.named("g").map(row => listed_of(row)),
+    title_size: title.numbers("font-size")[0],
   }
 }
 
