@@ -1,6 +1,6 @@
 import random
 import ./model
-import ./printed { read_sheet }
+import ./printed { Printed, read_sheet }
 
 test "every word of a long list has its own place on the page" {
   (count, length) = (each(1, 5, 6, 31, 500), each(1, 8, 40))
@@ -14,11 +14,13 @@ test "every word of a long list has its own place on the page" {
     == entries.map(entry => entry.label)
 }
 
-fn listed(labels: [Text]) -> List<Text> {
+fn print_page(title: Str, labels: [Text]) -> Printed {
   entries = labels.map(label => Entry { label, color: "white" })
-  sheet = Page { corner: "", title: "", instructions: [], picture: [], entries, footer: "" }
-  read_sheet(sheet.svg(Shape.parse("#"))).list.map(entry => entry.label)
+  sheet = Page { corner: "", title, instructions: [], picture: [], entries, footer: "" }
+  read_sheet(sheet.svg(Shape.parse("#")))
 }
+
+fn listed(labels: [Text]) -> List<Text> { print_page("", labels).list.map(entry => entry.label) }
 
 // Each list is made of a few letters that are neighbors, so that it's full of ties and prefixes.
 test "the list is in alphabetical order, whatever order its words come in" {
@@ -36,4 +38,17 @@ test "the list is in alphabetical order, whatever order its words come in" {
   list = listed(labels.values())
   expect list.sorted() == labels.values().sorted() and listed(labels.values().reversed()) == list
   for at in 1..list.size { expect model.comes_before(list[at - 1], list[at]) }
+}
+
+// These are about the widest English that has no M or W.
+test "an English title or word is printed as large as one of narrow letters" {
+  title = each(
+    "GROUNDHOG DAY AROUND OUR SCHOOL GROUNDS",
+    "“Good Dog!” — Our Neighborhood’s Hounds and Pups",
+  )
+  (label, count) =
+    (each("GROUNDHOG", "HOUND", "DOUGHNUT", "UNDERGROUND"), each(1, 16, 21, 26, 31, 40, 60))
+  wide = print_page(title, List.filled(count, "{label}"))
+  narrow = print_page("i".repeat(title.char_count()), List.filled(count, "I".repeat(label.size)))
+  expect wide.title_size == narrow.title_size and wide.list[0].size == narrow.list[0].size
 }
