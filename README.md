@@ -77,8 +77,9 @@ Every square belongs to exactly one word, and each chosen word is in the answer 
 - That lists, stars, drawings and options are read rightly, and that the printed squares stand where `--shape`, `--size` or `--drawing` put them.
 - That the SVG files show that puzzle and its answer. Tests read both back for every shape, size and level, and for several lists and seeds. They solve the printed grid from the printed list with a separate solver, and check the marked heads, each caterpillar's letters, line, face and color, and its dot in the list.
 - The order of the list under the grid. Drawn lists in several alphabets are compared with a separate model of the rule.
+- That in DejaVu Sans, a Latin, Greek, Cyrillic or Georgian title or listed word stays within the margins and clear of the next column. A script measures every such letter with the installed font, and is skipped if there's none.
 - That Unicode's tables give the right plain capital. Every letter that can be typed is compared with a separate table.
 - That a seed makes the same sheets again, even one from before there were stars or `--no-accents`, that the option changes nothing for a list with no accents, and how many heads are marked.
 - That each sheet is saved under its own name, and that a failed save, or two runs at once, never leaves a key beside another puzzle. A full disk or a read-only sheet leaves both old sheets as they were.
 
-Nothing checks the decoration (the backdrop, stalks and legs), or how wide a text is in your font.
+Nothing checks the decoration (the backdrop, stalks and legs), or how wide a text is in another font or alphabet.

@@ -43,7 +43,7 @@ test "the list is in alphabetical order, whatever order its words come in" {
 // These are about the widest English that has no M or W.
 test "an English title or word is printed as large as one of narrow letters" {
   title = each(
-    "GROUNDHOG DAY AROUND OUR SCHOOL GROUNDS",
+    "OUR SECOND GRADE HUNT FOR BUGS AND GRUBS",
     "“Good Dog!” — Our Neighborhood’s Hounds and Pups",
   )
   (label, count) =
@@ -51,4 +51,9 @@ test "an English title or word is printed as large as one of narrow letters" {
   wide = print_page(title, List.filled(count, "{label}"))
   narrow = print_page("i".repeat(title.char_count()), List.filled(count, "I".repeat(label.size)))
   expect wide.title_size == narrow.title_size and wide.list[0].size == narrow.list[0].size
+}
+
+test "an English title is made smaller if it would cross the margins" {
+  ems = 29.07  // This was measured in DejaVu Sans.
+  expect 680.0 < ems * print_page("GROUNDHOG DAY AROUND OUR SCHOOL GROUNDS", []).title_size <= 700.0
 }
