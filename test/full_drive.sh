@@ -1,0 +1,31 @@
+#!/bin/sh
+# Saves over two old sheets on a drive that only says it's full at a sync.
+set -eu
+
+if ! strace -o trace -e inject=fsync:error=ENOSPC true 2> err; then
+  echo "strace can't run here" > "$SKIP_FILE"
+  exit 0
+fi
+
+echo 'Monday, Tuesday, Wednesday, Thursday, Friday, Saturday, Sunday' > days
+"$PROGRAM" days --out old --seed 1 > out
+
+# Makes one sync of the second save fail, and sets `code` to the exit code.
+save_with_failing_sync() {
+  rm -rf sheets
+  cp -R old sheets
+  code=0
+  strace -f -y -o trace -e trace=fsync -e "inject=fsync:error=ENOSPC:when=$1" \
+    "$PROGRAM" days --out sheets --seed 2 > out 2> err || code=$?
+}
+
+expect_old_sheets() {
+  [ "$code" = 3 ] || { echo "sync $1 failed, but the exit code was $code"; exit 1; }
+  grep -q 'the disk is full' err || { echo "sync $1 failed, but it said: $(cat err)"; exit 1; }
+  diff -rq old sheets || { echo "sync $1 failed, and the old sheets changed"; exit 1; }
+}
+
+for number in 3 5; do
+  save_with_failing_sync $number
+  expect_old_sheets $number
+done
