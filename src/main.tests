@@ -820,6 +820,22 @@ test "a save replaces both sheets and keeps their permissions, or else changes n
   }
 }
 
+// This disk can't sync a folder, so each sync that fails is one of a sheet.
+test "if any sync of a new sheet fails, both old sheets stay"
+    with Fs, Disk, FileInfo, FileControl = FakeDisk.new() {
+  Fs.can_sync_folders = false
+  save("out", "old puzzle", "old key")
+  earlier = files_in("out")
+  Fs.syncs_before_failure = each(0..10)
+  save("out", "new puzzle", "new key") catch io.Error { .. } {
+    expect Fs.has_met_fault and files_in("out") == earlier
+    return
+  }
+
+  expect not Fs.has_met_fault
+  expect files_in("out").map(((_, _, text)) => text) == ["new key", "new puzzle"]
+}
+
 test "whatever fails, a key is never left beside another puzzle" with scenarios {
   with_tool(() => {
     for run in ["old --seed 1", "out --seed 1", "new --seed 2"] {

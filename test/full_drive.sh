@@ -29,3 +29,17 @@ for number in 3 5; do
   save_with_failing_sync $number
   expect_old_sheets $number
 done
+
+# Each sync fails in turn. Only one of the folder may cost the old sheets.
+number=1
+sheet_syncs=0
+while save_with_failing_sync $number; grep INJECTED trace > failed; do
+  if grep -qF .svg failed; then
+    expect_old_sheets $number
+    sheet_syncs=$((sheet_syncs + 1))
+  fi
+  number=$((number + 1))
+done
+
+[ "$code" = 0 ] || { echo "no sync failed, but the exit code was $code"; exit 1; }
+[ "$sheet_syncs" -ge 2 ] || { echo "only $sheet_syncs sheets were synced"; exit 1; }
