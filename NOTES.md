@@ -41,4 +41,4 @@
 - A second line, such as `Left out: MOTH, SEA HORSE`, names the words that aren't on the sheet, in the list's order. The sheets don't show it.
 - The print of the title and the list shrinks until it fits, with no lower limit. The sheets ask for Verdana and then DejaVu Sans, and only the widths of DejaVu Sans are known.
 - The number of marked heads is rounded up, so there's always one.
-- A run replaces puzzle.svg and key.svg in its folder. They keep their permissions. If it can't make a puzzle, if there's no room for both new sheets beside the old, or if either is read-only or a link, it leaves them alone. A crash or a disk error while they're being swapped may leave a puzzle with no key.
+- A run replaces puzzle.svg and key.svg in its folder. They keep their permissions. If it can't make a puzzle, if either new sheet can't be written or synced beside the old, or if either old one is read-only or a link, it leaves them alone.

@@ -22,6 +22,8 @@ Words are parted by commas, tabs or line breaks, and a line that begins with `#`
 
 It exits with 1 if it can't make a puzzle of the words, 2 for bad input, and 3 if it can't save. A built-in shape usually takes well under a second, and a drawing of 50 by 50 takes 5 to 20 seconds. Giving up takes longer, and on a large drawing it can take minutes.
 
+Both new sheets are written and synced before the old ones are touched, so a full drive leaves the old ones as they were. Then it removes the old key, replaces the puzzle and puts the new key in place. Only a failure during those last steps can leave a puzzle with no key: a kill, a crash or a power cut, or an error as it removes or renames a file or syncs the folder. To get the key back, run it with the same words and options, and the seed at the puzzle's foot.
+
 ## Words that have to be on the sheet
 **All of them.** `--size fit` draws the picture with exactly as many squares as the list has letters, from 30 to 300. A repeated word counts once, and spaces, hyphens and apostrophes don't count. It can't go with `--drawing`.
 
@@ -80,6 +82,6 @@ Every square belongs to exactly one word, and each chosen word is in the answer 
 - That in DejaVu Sans, a Latin, Greek, Cyrillic or Georgian title or listed word stays within the margins and clear of the next column. A script measures every such letter with the installed font, and is skipped if there's none.
 - That Unicode's tables give the right plain capital. Every letter that can be typed is compared with a separate table.
 - That a seed makes the same sheets again, even one from before there were stars or `--no-accents`, that the option changes nothing for a list with no accents, and how many heads are marked.
-- That each sheet is saved under its own name, and that a failed save, or two runs at once, never leaves a key beside another puzzle. A full disk or a read-only sheet leaves both old sheets as they were.
+- That each sheet is saved under its own name, and that a failed save, or two runs at once, never leaves a key beside another puzzle. A read-only sheet, or a disk with no room for the new sheets, leaves both old sheets as they were, even if it only says so at a sync.
 
 Nothing checks the decoration (the backdrop, stalks and legs), or how wide a text is in another font or alphabet.
