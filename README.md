@@ -55,13 +55,13 @@ It isn't told the list's language, so:
 - Letters that only look alike, such as Latin C and Cyrillic С, count as different. So an easy sheet of English and Russian words usually has trails that look false.
 
 ## What's proved
-These hold for every puzzle that it makes, including fitted, starred and `--no-accents` ones. Reading your list and shape, and turning the puzzle into SVG, are only tested. Letters of different alphabets count as different, even if they look alike.
+These hold for every puzzle that it makes, including fitted, starred and `--no-accents` ones. Reading the entries of your list, reading your shape, and turning the puzzle into SVG, are only tested. Letters of different alphabets count as different, even if they look alike.
 - There's only one way to cover the grid with the sheet's words, even if you ignore the heads or use a word twice. A palindrome that's read from its other end is the same caterpillar.
 - If you ask for an easy sheet, none of its words can be spelled anywhere but in its right place. That a hard sheet has false trails, and how many heads each level marks, are only tested.
 - The puzzle has only words from your list.
 - It has every starred word, and on a fitted shape it has every word.
 - Each word of your list is either in the puzzle or counted as left out, and never both. Printing the "Left out" line is only tested.
-- Merging repeats loses no word and no star, and leaves no word there twice. It only merges entries whose capitals are the same but for spaces, hyphens or the kind of apostrophe.
+- Merging repeats loses no word and no star, and leaves no word there twice. A repeat has the same capitals, but for spaces, hyphens or the kind of apostrophe. That it adds no word or star is only tested.
 - A word's squares spell it as it's listed under the grid, less any spaces, hyphens and apostrophes, and less the accents that `--no-accents` hides.
 - With `--no-accents`, no square has an accent on A to Z, except in Ñ. No other letter changes, and the listed words keep their accents. This trusts Unicode's tables to say what's an accent.
 - If the puzzle is found in the first 30 tries, every word of three letters or more bends. After that, any of them may be straight, with no warning, even where they could all have bent.
@@ -81,7 +81,7 @@ Every square belongs to exactly one word, and each chosen word is in the answer 
 - The order of the list under the grid. Drawn lists in several alphabets are compared with a separate model of the rule.
 - That in DejaVu Sans, a Latin, Greek, Cyrillic or Georgian title or listed word stays within the margins and clear of the next column. A script measures every such letter with the installed font, and is skipped if there's none.
 - That Unicode's tables give the right plain capital. Every letter that can be typed is compared with a separate table.
-- That a seed makes the same sheets again, even one from before there were stars or `--no-accents`, that the option changes nothing for a list with no accents, and how many heads are marked.
+- That a seed makes the same sheets again, and that one from an earlier version makes the same grid, heads and answer, unless the list has words that differ only in their apostrophes. Also that `--no-accents` changes nothing for a list with no accents, and how many heads are marked.
 - That each sheet is saved under its own name, and that a failed save, or two runs at once, never leaves a key beside another puzzle. A read-only sheet, or a disk with no room for the new sheets, leaves both old sheets as they were, even if it only says so at a sync.
 
 Nothing checks the decoration (the backdrop, stalks and legs), or how wide a text is in another font or alphabet.

@@ -728,6 +728,30 @@ test "wide letters stay within the margins, and clear of the next column" with s
   })
 }
 
+// These digests are of pictures that were saved when the list had another order, with the Georgian
+// capitals that they had then made ordinary.
+test "a seed from an earlier version makes the same grid, heads and answer in any alphabet"
+    with scenarios {
+  (given, arguments, digest) = each(
+    (contractions, "--size fit --level medium --seed 1", "9177400bf3484eb6"),
+    (alphabets, "--size fit --seed 6", "ece039566ba6ea47"),
+    (wide_words, "--size fit --seed 1", "c580007fdf653336"),
+    ("კატა, ღორი, ძროხა, ᲙᲐᲢᲐ", "--drawing box --seed 8", "565070fe12ee5bdf"),
+  )
+  with_tool(() => {
+    write_file("box", "####\n####\n")
+    expect run_command("- -o out {arguments}", input: given).exit_code == 0
+    pictures = ["puzzle", "key"].map(name => {
+      svg = read_file("out/{name}.svg") else panic("it wasn't saved")
+      (some(start), some(end)) =
+        (svg.find_bytes("<svg x="), svg.find_bytes("</svg>")) else panic("it has no picture")
+      "{svg[start..end]}</svg>"
+    })
+
+    expect codec.hex(sha256.sha256(pictures.join(""))).starts_with(digest)
+  })
+}
+
 test "a sheet of one word still has a marked head" with scenarios {
   level = each(Level.all)
   with_tool(() => {
