@@ -140,6 +140,7 @@ fn without_repeats(entries: [Word]) -> List<Word> {
     every j in 0..i { not is_same_word(result[j], result[i]) }
   }
 
+  // Accents are only hidden once the list has been read.
   claim if entries.all(entry => not entry.hides_accents) {
     result.all(word => not word.hides_accents)
   }
