@@ -1,9 +1,5 @@
 # Notes
 
-## Open questions
-- The ticket asks for Georgian's ordinary letters in the squares, the list and the messages. Should a title that's typed in Georgian capitals get them too? It does, since it would print as empty boxes.
-- Should Georgian's two old church alphabets (Ⴀ, ⴀ) become ordinary letters as well? They don't. They print as Ⴀ, which DejaVu Sans has, and changing them could merge words and so change an old seed's grid.
-
 ## Rules that must always hold
 1. Every square of the shape belongs to exactly one caterpillar, and no letter is left over.
 2. Each word on the sheet is in the answer once, spelled from head to tail through side-by-side squares.
@@ -19,6 +15,7 @@
 12. Both sheets list their words in the order that README.md gives, whatever order I typed them in, with or without `--no-accents`.
 
 ## Other rules
+- A title that's typed in Georgian capitals gets ordinary letters. Georgian's two old church alphabets (Ⴀ, ⴀ) don't, and print as Ⴀ.
 - Words are printed in capitals, except in Georgian. Spaces, hyphens and apostrophes (' and ’) are listed but take no square.
 - In the list's order, an accent is any mark that Unicode can split from its letter, so Japanese が is listed as か. On a tie, Œ isn't a plain letter, so COEUR comes before CŒUR.
 - Any kind of line break parts two words, including a lone CR and a word processor's soft break. Spaces don't, however many there are.
