@@ -37,6 +37,16 @@ pub const planets = "Mercury, Venus, Earth, Mars, Jupiter, Saturn, Uranus, Neptu
 pub const months = "January, February, March, April, May, June, July, August, September, October, "
   + "November, December"
 
+pub const school = "école, élève, cahier, règle, crayon, leçon, fenêtre"
+pub const contractions = "I’m, I’ll, if, into, it, don’t, donut, we’re, went, west, can’t, candy\n"
+
+pub const alphabets = "cygne, cœur, corde, œuf, oiseau, escargot, école, ñu, nube, ławka, lune, "
+  + "ёж, еда, йогурт, игра, єнот, άλογο, αετός\n"
+
+pub const wide_words =
+  "защищающий, арбуз, еда, игра, йогурт, яблоко, банан, шиншилла, мошка, жужжащий, "
+    + "широта, шишка, кошка, собака, лошадь, корова, медведь, белка\n"
+
 pub fn sample(level: Level, seed: Int = 1) -> (Puzzle, Shape) {
   shape = Picture.leaf.shape(:medium)
   (make(parse_list(garden), shape.squares, level, seed), shape)

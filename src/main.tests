@@ -6,7 +6,7 @@ import system { FakeDisk }
 import server/scenarios {
   CommandResult, check_concurrent, main_host, read_file, run_command, write_file,
 }
-import ./helpers { days, garden, months, planets }
+import ./helpers { alphabets, contractions, days, garden, months, planets, school, wide_words }
 import ./model
 import ./printed { Printed, expect_fair_pair, read_sheet }
 
@@ -36,63 +36,9 @@ test "it takes the largest size that the words fill, unless it's told one" with 
   })
 }
 
-test "the seed that's printed makes the same sheet again" with scenarios {
-  with_tool(() => {
-    report = run_command("garden -o first --shape heart").stdout
-    seed = report.lines()[0].words().last() else panic("nothing was printed")
-    expect run_command("garden -o again --shape heart --seed {seed}").stdout == report
-    expect read_file("first/puzzle.svg") is some(svg) and read_file("again/puzzle.svg") == svg
-    expect read_file("first/key.svg") is some(answers) and read_file("again/key.svg") == answers
-    for name in ["puzzle", "key"] {
-      expect read_file("first/{name}.svg") is some(saved) and saved.contains(", easy, seed {seed}<")
-    }
-  })
-}
-
-// These digests are of files that were saved before there were stars or fitted shapes.
-test "a seed from an earlier version makes the same two files" with scenarios {
-  (arguments, digest) = each(
-    ("--level easy --seed 1", "23af70bec7d934af"),
-    ("--shape heart --size small --level medium --seed 2", "184d92ef63fb3dcc"),
-    ("--shape apple --size medium --level hard --seed 3", "e53787420c686b83"),
-    ("--drawing eggs --seed 4", "70f3e748f3ac3b9d"),
-  )
-  with_tool(() => {
-    write_file("eggs", "###.####.#####\n###.####.#####\n")
-    expect run_command("garden -o out {arguments}").exit_code == 0
-    expect saved_digest().starts_with(digest)
-  })
-}
-
 fn saved_digest() -> Text {
   both = ["puzzle", "key"].map(name => read_file("out/{name}.svg") else panic("it wasn't saved"))
   codec.hex(sha256.sha256(both.join("")))
-}
-
-const school = "école, élève, cahier, règle, crayon, leçon, fenêtre"
-
-// These digests are of files that were saved before there was --no-accents.
-test "so does a list with accents, which stay in its squares" with scenarios {
-  (given, arguments, report, digest) = each(
-    (
-      "{school}\n",
-      "--size fit --seed 7",
-      "7 words in 39 squares, easy, seed 7\n",
-      "702eb52e9e0933c8",
-    ),
-    (
-      "{school}, côte, côté, pêche, péché, *été, tête\n",
-      "--level hard --seed 8",
-      "10 words in 48 squares, hard, seed 8\nLeft out: FENÊTRE, CÔTÉ, PÊCHE\n",
-      "c35d91ae0b642f31",
-    ),
-  )
-  with_tool(() => {
-    expect run_command("- -o out {arguments}", input: given)
-      == CommandResult { stdout: "Saved puzzle.svg and key.svg: {report}" }
-    expect saved_digest().starts_with(digest)
-    expect read_file("out/puzzle.svg") is some(svg) and svg.contains(">Ç<")
-  })
 }
 
 test "a run that can't make a sheet says why, and saves nothing" with scenarios {
@@ -409,11 +355,6 @@ test "words with spaces, hyphens, apostrophes or accents are listed as given, an
   })
 }
 
-const contractions = "I’m, I’ll, if, into, it, don’t, donut, we’re, went, west, can’t, candy\n"
-
-const alphabets = "cygne, cœur, corde, œuf, oiseau, escargot, école, ñu, nube, ławka, lune, "
-  + "ёж, еда, йогурт, игра, єнот, άλογο, αετός\n"
-
 test "both sheets list their words in alphabetical order, with or without --no-accents"
     with scenarios {
   (given, level, seed, footer, listed) = each(
@@ -704,10 +645,6 @@ test "every Georgian letter is ordinary on the sheets and in the messages, in ei
   })
 }
 
-const wide_words =
-  "защищающий, арбуз, еда, игра, йогурт, яблоко, банан, шиншилла, мошка, жужжащий, "
-    + "широта, шишка, кошка, собака, лошадь, корова, медведь, белка\n"
-
 test "wide letters stay within the margins, and clear of the next column" with scenarios {
   title = "ШИШКИ ШИНШИЛЛЫ И ЖУЖЖАЩИЕ МОШКИ ЮЖНЫХ ШИРОТ"
   (title_ems, word_ems) = (37.74, 8.61)  // These were measured in DejaVu Sans.
@@ -725,30 +662,6 @@ test "wide letters stay within the margins, and clear of the next column" with s
       end = word.start + word.size * word_ems
       expect end <= 750.0 and printed.list.all(other => other.left <= word.left or end < other.left)
     }
-  })
-}
-
-// These digests are of pictures that were saved when the list had another order, with the Georgian
-// capitals that they had then made ordinary.
-test "a seed from an earlier version makes the same grid, heads and answer in any alphabet"
-    with scenarios {
-  (given, arguments, digest) = each(
-    (contractions, "--size fit --level medium --seed 1", "9177400bf3484eb6"),
-    (alphabets, "--size fit --seed 6", "ece039566ba6ea47"),
-    (wide_words, "--size fit --seed 1", "c580007fdf653336"),
-    ("კატა, ღორი, ძროხა, ᲙᲐᲢᲐ", "--drawing box --seed 8", "565070fe12ee5bdf"),
-  )
-  with_tool(() => {
-    write_file("box", "####\n####\n")
-    expect run_command("- -o out {arguments}", input: given).exit_code == 0
-    pictures = ["puzzle", "key"].map(name => {
-      svg = read_file("out/{name}.svg") else panic("it wasn't saved")
-      (some(start), some(end)) =
-        (svg.find_bytes("<svg x="), svg.find_bytes("</svg>")) else panic("it has no picture")
-      "{svg[start..end]}</svg>"
-    })
-
-    expect codec.hex(sha256.sha256(pictures.join(""))).starts_with(digest)
   })
 }
 
