@@ -108,122 +108,6 @@ fn saved_sheets(level: Level, no_accents: Bool = false) -> (Printed, Printed) {
 // Returns the words of the saved sheets, in alphabetical order.
 fn saved_words(level: Level) -> List<Text> { saved_sheets(level).0.list.map(entry => entry.label) }
 
-test "the words that aren't on the sheet are named once, as printed, in the list's order"
-    with scenarios {
-  with_tool(() => {
-    write_file("box", "####\n####\n")
-    given = "stag  beetle, ant, moth, Stagbeetle, bird's-nest, snail, Moth, aran\u{303}as"
-    expect run_command("- -o out --drawing box --seed 1", input: given).stdout.lines() == [
-      "Saved puzzle.svg and key.svg: 2 words in 8 squares, easy, seed 1",
-      "Left out: STAG BEETLE, MOTH, BIRD'S-NEST, ARAÑAS",
-    ]
-    expect saved_words(:easy) == ["ANT", "SNAIL"]
-    for name in ["puzzle", "key"] {
-      expect read_file("out/{name}.svg") is some(svg) and not svg.contains("MOTH")
-    }
-
-    expect run_command("- -o out --drawing box --seed 1", input: "ant, snail, Ant").stdout
-      == "Saved puzzle.svg and key.svg: 2 words in 8 squares, easy, seed 1\n"
-  })
-}
-
-test "starred words are on both sheets, and their stars aren't" with scenarios {
-  (box, given, seed, report, used) = each(
-    (
-      "####\n####\n####\n",
-      "snail, moth, ant, *spider, ladybug, bee, Moth, stag beetle\n",
-      4,
-      "3 words in 12 squares, easy, seed 4\nLeft out: SNAIL, MOTH, LADYBUG, STAG BEETLE\n",
-      "ANT BEE SPIDER",
-    ),
-    (
-      "####\n####\n",
-      "worm, plant, ant, bee, snail\n* Ant\n",
-      5,
-      "2 words in 8 squares, easy, seed 5\nLeft out: WORM, PLANT, BEE\n",
-      "ANT SNAIL",
-    ),
-  )
-  with_tool(() => {
-    write_file("box", box)
-    expect run_command("- -o out --drawing box --seed {seed}", input: given)
-      == CommandResult { stdout: "Saved puzzle.svg and key.svg: {report}" }
-    expect saved_words(:easy).join(" ") == used
-    for name in ["puzzle", "key"] {
-      expect read_file("out/{name}.svg") is some(svg) and not svg.contains("*")
-    }
-  })
-}
-
-test "if the starred words don't fit, it gives the numbers and saves nothing" with scenarios {
-  with_tool(() => {
-    given = "*{months.replace(", ", "\n*")}\nspring, summer\n"
-    expect run_command("- -o out --size small --seed 8", input: given) == refusal(
-      1,
-      "can't fill 48 squares: the starred words have 74 letters. Star fewer, or use a larger shape",
-    )
-    write_file("box", "####\n####\n")
-    expect run_command("- -o out --drawing box", input: "*spider, ant, snail") == refusal(
-      1,
-      "can't fill 8 squares: the starred words leave 2, and no choice of the others has just that many letters. Add some of other lengths",
-    )
-    expect run_command("- -o out", input: "ant, **bee")
-      == refusal(2, `line 1 of the word list: "**bee" isn't made of letters`)
-    expect read_file("out/puzzle.svg") is none and read_file("out/key.svg") is none
-  })
-}
-
-test "starred words that can't share a sheet are named, with a level that allows them if any does"
-    with scenarios {
-  level = each(Level.all)
-  with_tool(() => {
-    ending = "so they can't share a sheet at any level. Take one off the list"
-    for (given, reason) in [
-      ("*sun, *venus, *wolf, *flow", "WOLF can also be read as FLOW, {ending}"),
-      ("*no, *noon", "NOON can also be read as NO and NO, {ending}"),
-      ("*sun, *flower, *sunflower", "SUNFLOWER can also be read as SUN and FLOWER, {ending}"),
-    ] {
-      expect run_command("- -o out --level {level.name}", input: garden + given)
-        == refusal(1, "can't fill 120 squares: {reason}")
-    }
-
-    // The second list is also too short, but more words wouldn't help it.
-    for given in ["{garden}*sun, *venus", "*sun, *venus"] {
-      expect run_command("- -o out --size small", input: given) == refusal(
-        1,
-        "can't fill 48 squares: SUN can be read in VENUS, so they can't share an easy sheet. The medium level allows them",
-      )
-    }
-
-    expect read_file("out/puzzle.svg") is none and read_file("out/key.svg") is none
-  })
-}
-
-test "starred words go in separate pieces, or else it says that they can't" with scenarios {
-  with_tool(() => {
-    write_file("eggs", "###.###.###\n###.###.###\n")
-
-    // The pieces have squares enough for these, and more words wouldn't help.
-    for given in [
-      "*cricket",
-      "{garden}*cricket",
-      "*moth, *wasp, *flea, *tick",
-      "*moth, *wasp, *flea, *tick, ox",
-    ] {
-      expect run_command("- -o out --drawing eggs", input: given) == refusal(
-        1,
-        "can't fill 18 squares: the starred words don't fit in its separate pieces. Star fewer, or draw larger pieces",
-      )
-    }
-
-    expect read_file("out/puzzle.svg") is none
-    (puzzle, _) = print_sheets("- --drawing eggs", :easy, 1, "{garden}*dew, *spider, *moth, ox")
-    expect ["DEW", "SPIDER", "MOTH", "OX"].all(
-      label => puzzle.list.any(entry => entry.label == label)
-    )
-  })
-}
-
 test "with no size, the reason that's given is for the last size that held the starred words"
     with scenarios {
   with_tool(() => {
@@ -513,99 +397,6 @@ test "words that clash without their accents are named with them" with scenarios
     }
 
     expect read_file("out/puzzle.svg") is none and read_file("out/key.svg") is none
-  })
-}
-
-test "of words that differ only in their apostrophes, one is on the sheet and the rest are named"
-    with scenarios {
-  (given, level, seed, unused, used) = each(
-    ("well, *we'll, boat, snail\n", Level.easy, 1, "WELL, SNAIL", "BOAT WE'LL"),
-    ("boys, boy's, *boys', boy’s, girl\n", Level.medium, 3, "BOYS, BOY'S", "BOYS' GIRL"),
-  )
-  with_tool(() => {
-    write_file("box", "####\n####\n")
-    footer = "2 words in 8 squares, {level.name}, seed {seed}"
-    expect run_command("- -o out --drawing box --level {level.name} --seed {seed}", input: given)
-      == CommandResult { stdout: "Saved puzzle.svg and key.svg: {footer}\nLeft out: {unused}\n" }
-    expect saved_words(level).join(" ") == used
-  })
-}
-
-test "if two such words have to be on the sheet, it names both and saves nothing" with scenarios {
-  (arguments, given, squares) = each(
-    ("--size fit --level hard", "well, we'll, there, their, they're, where, wear, hear\n", 37),
-    ("--size small", "{garden}*well, *we'll", 48),
-  )
-  with_tool(() => {
-    expect run_command("- -o out {arguments} --seed 2", input: given) == refusal(
-      1,
-      "can't fill {squares} squares: WELL can also be read as WE'LL, so they can't share a sheet at any level. Take one off the list",
-    )
-    expect read_file("out/puzzle.svg") is none and read_file("out/key.svg") is none
-  })
-}
-
-test "entries with the same capitals are one word, whatever their spaces or kind of apostrophe"
-    with scenarios {
-  with_tool(() => {
-    given = "Maße, *Masse, sea horse, Seahorse, don't, don’t, octopus, dolphin\n"
-    expect run_command("- -o out --size fit --seed 4", input: given) == CommandResult {
-      stdout: "Saved puzzle.svg and key.svg: 5 words in 31 squares, easy, seed 4\n",
-    }
-
-    expect saved_words(:easy) == ["DOLPHIN", "DON'T", "MASSE", "OCTOPUS", "SEA HORSE"]
-  })
-}
-
-type Stem = boys | well
-type Place = Int where 0 <= it <= 4
-type Style = plain | capitals | curly | spaced | hyphenated
-
-// An entry of a list. Its stem and the place of its apostrophe say which word it is.
-data Typed { stem: Stem, apostrophe: Place?, style: Style, is_starred: Bool }
-
-fn Typed.word(self) -> Text {
-  var word = @stem.name.upper_ascii()
-  if @apostrophe is some(at) { word.insert(at, "'") }
-  word
-}
-
-fn Typed.text(self) -> Text {
-  lower = @word().lower_ascii()
-  spelling: Text = match @style {
-    :plain => lower
-    :capitals => @word()
-    :curly => lower.replace("'", "’")
-    :spaced => "{lower[..2]} {lower[2..]}"
-    :hyphenated => "{lower[..3]}-{lower[3..]}"
-  }
-
-  if @is_starred { "*{spelling}" } else { spelling }
-}
-
-test "each word is on the sheet or named, however it was typed, and no star is lost" (
-  entries: [Typed; 4],
-) with scenarios {
-  (given, starred) = (
-    Set.of(entries.map(entry => entry.word()) + ["CRAB", "NEWT", "FROG", "DUCK"]),
-    entries.filter(entry => entry.is_starred),
-  )
-  with_tool(() => {
-    write_file("boxes", "##.##.##.##\n##.##.##.##\n")
-    list = "{entries.map(entry => entry.text()).join(", ")}, crab, newt, frog, duck"
-    outcome = run_command("- -o out --drawing boxes --seed 1", input: list)
-    if starred.any(a => starred.any(b => a.stem == b.stem and a.apostrophe != b.apostrophe)) {
-      expect outcome.exit_code == 1 and read_file("out/puzzle.svg") is none
-      return
-    }
-
-    report = outcome.stdout.lines()[1].trim_prefix("Left out: ")
-    [used, unused] = [saved_words(:easy).join(","), "{report}"].map(names => {
-      names.replace(" ", "").replace("-", "").replace("’", "'").split(',').map(name => "{name}")
-    }) else panic("there are two lists")
-
-    expect (used + unused).sorted() == given.keys().sorted()
-    expect starred.all(entry => used.has(entry.word()))
   })
 }
 

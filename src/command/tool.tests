@@ -39,3 +39,19 @@ pub fn report(footer: Str, left_out: Str = "") -> Text {
 pub fn saved_in(folder: Str) -> List<Text?> {
   [read_file("{folder}/puzzle.svg"), read_file("{folder}/key.svg")]
 }
+
+// Runs the command, which has to fail, and leave both sheets as they were or save neither.
+pub fn run_refused(arguments: Str, input: Str = "") -> CommandResult {
+  earlier = saved_in("out")
+  outcome = run_command("{arguments} -o out", input: input)
+  expect outcome.exit_code != 0 and saved_in("out") == earlier
+  outcome
+}
+
+pub fn refusal(exit_code: u8, message: Str) -> CommandResult {
+  CommandResult { exit_code, stderr: "caterpillars: {message}\n" }
+}
+
+// How a refusal ends when its words can't share any sheet, and when they can't share an easy one.
+pub const at_no_level = "so they can't share a sheet at any level. Take one off the list"
+pub const not_if_easy = "so they can't share an easy sheet. The medium level allows them"
