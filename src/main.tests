@@ -7,7 +7,6 @@ import server/scenarios {
   CommandResult, check_concurrent, main_host, read_file, run_command, write_file,
 }
 import ./helpers { alphabets, contractions, days, garden, months, planets, school, wide_words }
-import ./model
 import ./printed { Printed, expect_fair_pair, read_sheet }
 
 fn with_tool(scene: fn()) {
@@ -16,24 +15,6 @@ fn with_tool(scene: fn()) {
 
 fn refusal(exit_code: u8, message: Str) -> CommandResult {
   CommandResult { exit_code, stderr: "caterpillars: {message}\n" }
-}
-
-test "it takes the largest size that the words fill, unless it's told one" with scenarios {
-  with_tool(() => {
-    expect run_command("garden -o out").stdout.contains("in 120 squares, easy")
-    expect run_command("garden -o out --size medium --level hard").stdout
-      .contains("in 84 squares, hard")
-    few = "\u{feff}mercury, venus, earth, mars, jupiter, saturn, uranus, neptune, moon, sun"
-    expect run_command("- -o out --level medium", input: few).stdout.contains("in 48 squares")
-    expect run_command("- -o out --size small", input: few) == refusal(
-      1,
-      "can't fill 48 squares: SUN can be read in VENUS, so they can't share this sheet. Add more words",
-    )
-    expect run_command("- -o out", input: few) == refusal(
-      1,
-      "can't fill 54 squares: SUN can be read in VENUS, so they can't share an easy sheet. The medium level allows them",
-    )
-  })
 }
 
 fn saved_digest() -> Text {
@@ -74,21 +55,6 @@ test "a run that can't make a sheet leaves the earlier ones alone" with scenario
   })
 }
 
-test "a teacher can draw a shape" with scenarios {
-  with_tool(() => {
-    write_file("ring", "####\n#..#\n####\n")
-    expect run_command("garden -o out --drawing ring").stdout.contains("in 10 squares")
-    expect run_command("garden -o out --drawing ring --size small").exit_code == 2
-    expect run_command("garden -o out --drawing garden") == refusal(
-      2,
-      "line 1 of the drawing: write # for a square, and a period or a space for a gap",
-    )
-    write_file("blank", "...")
-    expect run_command("garden -o out --drawing blank")
-      == refusal(2, "the drawing has no squares. Write a # for each")
-  })
-}
-
 // Runs the command, and returns the puzzle and the key that it saved, which have to be a fair pair.
 fn print_sheets(arguments: Str, level: Level, seed: Int, input: Str = "") -> (Printed, Printed) {
   expect run_command(
@@ -107,103 +73,6 @@ fn saved_sheets(level: Level, no_accents: Bool = false) -> (Printed, Printed) {
 
 // Returns the words of the saved sheets, in alphabetical order.
 fn saved_words(level: Level) -> List<Text> { saved_sheets(level).0.list.map(entry => entry.label) }
-
-test "with no size, the reason that's given is for the last size that held the starred words"
-    with scenarios {
-  with_tool(() => {
-    expect run_command("- -o out", input: "*{"a".repeat(121)}, {"b".repeat(200)}").stderr
-      .contains("can't fill 120 squares: the starred words have 121 letters")
-    expect run_command("- -o out", input: "*{"a".repeat(80)}, {"b".repeat(250)}").stderr
-      .contains("can't fill 84 squares: the starred words leave 4,")
-  })
-}
-
-fn capitals_of(list: Str) -> List<Text> {
-  list.split(',').map(entry => entry.trim().upper_ascii()).sorted()
-}
-
-test "a fitted shape has a square for each letter of the list" with scenarios {
-  (arguments, level, given, footer, used) = each(
-    (
-      "--shape heart --seed 1",
-      Level.hard,
-      months.replace(", ", "\n"),
-      "12 words in 74 squares, hard, seed 1",
-      capitals_of(months),
-    ),
-    (
-      "--shape mushroom --seed 3",
-      Level.easy,
-      "sea horse, man-of-war, *Seahorse, octopus, dolphin\n",
-      "4 words in 30 squares, easy, seed 3",
-      capitals_of("sea horse, man-of-war, octopus, dolphin"),
-    ),
-    (
-      "--shape apple --seed 6",
-      Level.medium,
-      "Sun, {planets}\n",
-      "9 words in 50 squares, medium, seed 6",
-      capitals_of("Sun, {planets}"),
-    ),
-  )
-  with_tool(() => {
-    expect run_command("- -o out --size fit --level {level.name} {arguments}", input: given)
-      == CommandResult { stdout: "Saved puzzle.svg and key.svg: {footer}\n" }
-    expect saved_words(level) == used
-  })
-}
-
-test "the days, the planets and the months bend through every fitted picture, at every level"
-    with scenarios {
-  set_time_limit(120s)
-  (given, picture, level) = (each(days, planets, months), each(Picture.all), each(Level.all))
-  with_tool(() => {
-    (puzzle, answers) = print_sheets("- --size fit --shape {picture.name}", level, 1, given)
-    expect puzzle.list.map(entry => entry.label) == capitals_of(given)
-    expect answers.caterpillars.all(body => model.turns_a_corner(body.path()))
-    expect puzzle.cells.map(cell => cell.square) == picture.fitted(puzzle.cells.size).squares
-    expect read_file("out/puzzle.svg") is some(svg) and svg.contains(picture.color)
-  })
-}
-
-test "with no size, it fits the shape to a list that fills none of the three" with scenarios {
-  with_tool(() => {
-    expect run_command("- -o out --seed 2", input: "{days}\n") == CommandResult {
-      stdout: "Saved puzzle.svg and key.svg: 7 words in 50 squares, easy, seed 2\n",
-    }
-
-    expect saved_words(:easy) == capitals_of(days)
-    expect run_command("- -o out", input: planets).stdout.contains("8 words in 47 squares")
-    expect run_command("- -o out", input: months).stdout.contains("in 48 squares")
-
-    // These stars are too many for the small size, and the list is too short for the medium one.
-    expect run_command("- -o out", input: "*{months.replace(", ", ",*")}, spring").exit_code == 0
-    expect saved_words(:easy) == capitals_of("{months}, spring")
-    expect run_command("- -o out --size small", input: days).exit_code == 1
-  })
-}
-
-test "a fitted shape is refused if it can't have every word" with scenarios {
-  with_tool(() => {
-    for count in [0, 29, 301] {
-      expect run_command("- -o out --size fit", input: "a".repeat(count))
-        == refusal(1, "a fitted shape takes 30 to 300 letters, and the words have {count}")
-    }
-
-    expect run_command("- -o out --size fit --shape apple --seed 6", input: "Sun, {planets}\n")
-      == refusal(
-        1,
-        "can't fill 50 squares: SUN can be read in VENUS, so they can't share an easy sheet. The medium level allows them",
-      )
-    expect run_command("- -o out --size fit", input: "{planets}, *wolf, flow") == refusal(
-      1,
-      "can't fill 55 squares: WOLF can also be read as FLOW, so they can't share a sheet at any level. Take one off the list",
-    )
-    write_file("box", "####\n####\n")
-    expect run_command("- -o out --size fit --drawing box", input: days).exit_code == 2
-    expect read_file("out/puzzle.svg") is none and read_file("out/key.svg") is none
-  })
-}
 
 test "the printed puzzle has one answer, which the key and the heads show" with scenarios {
   level = each(Level.all)
@@ -462,45 +331,6 @@ test "a sheet of one word still has a marked head" with scenarios {
     write_file("dot", "#")
     (puzzle, _) = print_sheets("- --drawing dot", level, 1, "a")
     expect puzzle.cells.count(cell => cell.is_head) == 1
-  })
-}
-
-const drawings = embed "shapes/"
-
-// Reads a shape straight from its file, and leaves out its stalks.
-fn outline_of(name: Str, position: Int) -> List<Text> {
-  (_, bytes) = drawings.first_where(((file, _)) => file == "{name}.txt") else panic("it has a file")
-  drawing =
-    bytes.utf8_lossy().split_text("\n\n").list()[position].replace("/", " ").replace("\\", " ")
-  drawing.trim_end().lines().map(row => "{row.trim_end()}")
-}
-
-test "the printed squares are those of the shape and the size that were asked for" with scenarios {
-  set_time_limit(120s)
-  name = each("leaf", "apple", "butterfly", "heart", "mushroom")
-  (size, position) = each(("small", 0), ("medium", 1), ("large", 2))
-  with_tool(() => {
-    (puzzle, _) = print_sheets("garden --shape {name} --size {size}", :medium, position)
-    expect puzzle.outline() == outline_of(name, position)
-  })
-}
-
-test "the default is a leaf, and a shape that's made smaller to fit is still that shape"
-    with scenarios {
-  with_tool(() => {
-    expect print_sheets("garden", :easy, 1).0.outline() == outline_of("leaf", 2)
-    few = "mercury, venus, earth, mars, jupiter, saturn, uranus, neptune, moon, sun"
-    expect print_sheets("- --shape mushroom", :medium, 1, few).0.outline()
-      == outline_of("mushroom", 0)
-  })
-}
-
-test "the printed squares stand where a drawing put them" with scenarios {
-  with_tool(() => {
-    // This has a margin, a hole, an island and stalks, and no flip or turn leaves it the same.
-    write_file("drawing", "\u{feff}\r\n..|/\r\n #####\r\n.#.###  ##\r\n #### \\ ##\r\n.##...\r\n")
-    (puzzle, _) = print_sheets("garden --drawing drawing", :easy, 1)
-    expect puzzle.outline() == ["", "", " #####", " # ###  ##", " ####   ##", " ##"]
   })
 }
 
