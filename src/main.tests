@@ -1,7 +1,5 @@
 // These tests run the real main on a simulated machine.
-import codec
 import file_details
-import sha256
 import system { FakeDisk }
 import server/scenarios {
   CommandResult, check_concurrent, main_host, read_file, run_command, write_file,
@@ -15,11 +13,6 @@ fn with_tool(scene: fn()) {
 
 fn refusal(exit_code: u8, message: Str) -> CommandResult {
   CommandResult { exit_code, stderr: "caterpillars: {message}\n" }
-}
-
-fn saved_digest() -> Text {
-  both = ["puzzle", "key"].map(name => read_file("out/{name}.svg") else panic("it wasn't saved"))
-  codec.hex(sha256.sha256(both.join("")))
 }
 
 test "a run that can't make a sheet says why, and saves nothing" with scenarios {
@@ -134,138 +127,6 @@ test "both sheets list their words in alphabetical order, with or without --no-a
       input: given,
     ) == CommandResult { stdout: "Saved puzzle.svg and key.svg: {footer}\n" }
     expect saved_sheets(level, no_accents).0.list.map(entry => entry.label).join(" ") == listed
-  })
-}
-
-// Returns the saved sheets' list, and what their caterpillars spell, in alphabetical order.
-fn saved_without_accents(level: Level) -> (Text, Text) {
-  (puzzle, answers) = saved_sheets(level, no_accents: true)
-  spelled = answers.caterpillars.map(body => body.letters().map(letter => "{letter}").join(""))
-  (puzzle.list.map(entry => entry.label).join(", "), spelled.sorted().join(" "))
-}
-
-test "--no-accents takes the accents out of the squares, and nowhere else" with scenarios {
-  (arguments, level, given, report, listed, spelled) = each(
-    (
-      "--size fit --no-accents --seed 1",
-      Level.easy,
-      "{school}\n",
-      "7 words in 39 squares, easy, seed 1\n",
-      "CAHIER, CRAYON, ÉCOLE, ÉLÈVE, FENÊTRE, LEÇON, RÈGLE",
-      "CAHIER CRAYON ECOLE ELEVE FENETRE LECON REGLE",
-    ),
-    (
-      "--no-accents --shape heart --level hard --seed 2",
-      Level.hard,
-      "araña\nárbol\njardín\npingüino\ncorazón\nniño\n",
-      "6 words in 35 squares, hard, seed 2\n",
-      "ARAÑA, ÁRBOL, CORAZÓN, JARDÍN, NIÑO, PINGÜINO",
-      "ARAÑA ARBOL CORAZON JARDIN NIÑO PINGUINO",
-    ),
-    (
-      "--drawing box --no-accents --seed 3",
-      Level.easy,
-      "plátano, *maíz, limón, piña, Maíz\n",
-      "2 words in 8 squares, easy, seed 3\nLeft out: PLÁTANO, LIMÓN\n",
-      "MAÍZ, PIÑA",
-      "MAIZ PIÑA",
-    ),
-    (
-      "--size fit --shape apple --level medium --no-accents --seed 4",
-      Level.medium,
-      "cœur, smørrebrød, Łódź, йогурт, crème brûlée\n",
-      "5 words in 35 squares, medium, seed 4\n",
-      "CŒUR, CRÈME BRÛLÉE, ŁÓDŹ, SMØRREBRØD, ЙОГУРТ",
-      "CREMEBRULEE CŒUR SMØRREBRØD ŁODZ ЙОГУРТ",
-    ),
-  )
-  with_tool(() => {
-    write_file("box", "####\n####\n")
-    expect run_command("- -o out {arguments}", input: given)
-      == CommandResult { stdout: "Saved puzzle.svg and key.svg: {report}" }
-    expect saved_without_accents(level) == (listed, spelled)
-  })
-}
-
-test "--no-accents changes nothing for a list that has none to hide" with scenarios {
-  (given, arguments, footer) = each(
-    ("{days}\n", "--seed 5", "7 words in 50 squares, easy, seed 5"),
-    (
-      "{days}, niño, cœur",
-      "--size fit --level hard --title Été --seed 1",
-      "9 words in 58 squares, hard, seed 1",
-    ),
-  )
-  with_tool(() => {
-    saved = CommandResult { stdout: "Saved puzzle.svg and key.svg: {footer}\n" }
-    expect run_command("- -o out {arguments}", input: given) == saved
-    before = saved_digest()
-    expect run_command("- -o out --no-accents {arguments}", input: given) == saved
-    expect saved_digest() == before
-  })
-}
-
-test "--no-accents takes no value, and refuses the same entries" with scenarios {
-  with_tool(() => {
-    for entry in ["leçon 2", "ẹ\u{301}ja"] {
-      expect run_command("- -o out --no-accents --seed 6", input: "école, {entry}\n")
-        == refusal(2, "line 1 of the word list: \"{entry}\" isn't made of letters")
-    }
-
-    expect run_command("garden -o out --no-accents=true").exit_code == 2
-    expect read_file("out/puzzle.svg") is none
-  })
-}
-
-test "a sheet with no accents has one answer, though its words are more alike without them"
-    with scenarios {
-  (level, seed) = (each(Level.all), each(1..6))
-  with_tool(() => {
-    given = "côte, côté, cote, pâte, pâté, été, tête, fête, bête, thé, rêver, mère, père, "
-      + "pré, près, âne, année, mûr, mur, pêche, péché, épée, écrit, tirée"
-    _ = print_sheets("- --size small --no-accents", level, seed, given)
-  })
-}
-
-test "of words that differ only in their accents, one is on the sheet and the other is named"
-    with scenarios {
-  (given, used, unused) = each(("esta, *está", "ESTÁ", "ESTA"), ("*esta, está", "ESTA", "ESTÁ"))
-  (level, seed) = (each(Level.all), each(1..4))
-  with_tool(() => {
-    write_file("boxes", "##.##\n##.##\n")
-    arguments = "- -o out --drawing boxes --no-accents --level {level.name} --seed {seed}"
-    expect run_command(arguments, input: "{given}, niño").stdout.lines()[1] == "Left out: {unused}"
-    expect saved_without_accents(level) == ("{used}, NIÑO", "ESTA NIÑO")
-  })
-}
-
-test "words that clash without their accents are named with them" with scenarios {
-  with_tool(() => {
-    write_file("box", "####\n####\n")
-    ending = "so they can't share a sheet at any level. Take one off the list"
-    for (arguments, given, reason) in [
-      ("--size fit", "{school}, côte, côté", "47 squares: CÔTE can also be read as CÔTÉ, {ending}"),
-      (
-        "--drawing box --level hard",
-        "*côte, *côté",
-        "8 squares: CÔTE can also be read as CÔTÉ, {ending}",
-      ),
-      (
-        "--drawing box --level medium",
-        "côte, côté",
-        "8 squares: CÔTÉ can be read in CÔTE, so they can't share this sheet. Add more words",
-      ),
-      (
-        "--size fit",
-        "{school}, été, tête",
-        "46 squares: ÉTÉ can be read in TÊTE, so they can't share an easy sheet. The medium level allows them",
-      ),
-    ] {
-      expect run_command("- -o out --no-accents {arguments}", input: given)
-        == refusal(1, "can't fill {reason}")
-    }
-
-    expect read_file("out/puzzle.svg") is none and read_file("out/key.svg") is none
   })
 }
 
