@@ -1,6 +1,6 @@
 // The printed squares stand where the shape or the teacher's drawing puts them.
 import server/scenarios { write_file }
-import ./tool { make_sheets, refusal, run_refused, with_tool }
+import ./tool { make_sheets, refusal, report, run_refused, with_tool }
 
 const drawings = embed "../shapes/"
 
@@ -53,5 +53,36 @@ test "the printed squares stand where a drawing put them" with scenarios {
     write_file("drawing", "\u{feff}\r\n..|/\r\n #####\r\n.#.###  ##\r\n #### \\ ##\r\n.##...\r\n")
     expect make_sheets("garden --drawing drawing --seed 1").puzzle.outline()
       == ["", "", " #####", " # ###  ##", " ####   ##", " ##"]
+  })
+}
+
+test "words go round a ring that's drawn under a stalk" with scenarios {
+  with_tool(() => {
+    write_file("week3.txt", "\u{feff}# Week 3: ant, bee\r\nmoth\tladybug\r\n\r\nspider,\r\n")
+    write_file("ring", "..|.\n####\n#..#\n####\n")
+    sheets = make_sheets("week3.txt --drawing ring --seed 1")
+    expect sheets.stdout == report("2 words in 10 squares, easy, seed 1", left_out: "LADYBUG")
+    expect sheets.words() == ["MOTH", "SPIDER"]
+    expect sheets.puzzle.outline() == ["", "####", "#  #", "####"]
+    expect sheets.svgs.all(svg => svg.contains(`<path d="M200,0m0,-50l0,100"`))  // It's the stalk.
+  })
+}
+
+test "a drawing of one row gets straight words" with scenarios {
+  with_tool(() => {
+    write_file("row", "#######\n")
+    sheets = make_sheets("- --drawing row --level hard --seed 2", "ant, moth\n")
+    expect sheets.stdout == report("2 words in 7 squares, hard, seed 2")
+    expect sheets.words() == ["ANT", "MOTH"] and sheets.puzzle.outline() == ["#######"]
+  })
+}
+
+test "a strange mark in a drawing is refused, with its line" with scenarios {
+  with_tool(() => {
+    write_file("marked", "####\n#x##\n")
+    expect run_refused("- --drawing marked --seed 7", "ant, moth\n") == refusal(
+      2,
+      "line 2 of the drawing: write # for a square, and a period or a space for a gap",
+    )
   })
 }

@@ -33,3 +33,14 @@ test "a run that can't make a sheet leaves the earlier ones alone" with scenario
     expect run_refused("-", "b33").exit_code == 2
   })
 }
+
+test "if the folder's name is taken by a file, it says so and leaves the file alone"
+    with scenarios {
+  with_tool(() => {
+    contents = "This is a file, and not a folder.\n"
+    write_file("taken.txt", contents)
+    expect run_command("- --out taken.txt --drawing box --seed 8", input: "ant, snail\n")
+      == refusal(3, `"taken.txt": it isn't a folder`)
+    expect read_file("taken.txt") == contents
+  })
+}

@@ -98,10 +98,27 @@ test "a fitted shape is refused if it can't have every word" with scenarios {
         == refusal(1, "a fitted shape takes 30 to 300 letters, and the words have {count}")
     }
 
+    expect run_refused("- --size fit --seed 6", "octopus, dolphin, sea horse, lobster\n")
+      == refusal(1, "a fitted shape takes 30 to 300 letters, and the words have 29")
     expect run_refused("- --size fit --shape apple --seed 6", "Sun, {planets}\n")
       == refusal(1, "can't fill 50 squares: SUN can be read in VENUS, {not_if_easy}")
     expect run_refused("- --size fit", "{planets}, *wolf, flow")
       == refusal(1, "can't fill 55 squares: WOLF can also be read as FLOW, {at_no_level}")
+    compounds = "sun, flower, sunflower, daisy, tulip, rose, poppy\n"
+    expect run_refused("- --size fit --level hard --seed 4", compounds) == refusal(
+      1,
+      "can't fill 37 squares: SUNFLOWER can also be read as SUN and FLOWER, {at_no_level}",
+    )
     expect run_refused("- --size fit --drawing box", days).exit_code == 2
+  })
+}
+
+test "with no size, it leaves a word out to fill one of the three, before it would fit the shape"
+    with scenarios {
+  with_tool(() => {
+    given = "butterfly, caterpillar, grasshopper, dragonfly, ant, ladybird, centipede, cricket, "
+      + "beetle, spider, mosquito\n"
+    expect make_sheets("- --shape butterfly --seed 3", given).stdout
+      == report("10 words in 84 squares, easy, seed 3", left_out: "ANT")
   })
 }

@@ -90,3 +90,14 @@ test "starred words go in separate pieces, or else it says that they can't" with
     expect ["DEW", "SPIDER", "MOTH", "OX"].all(label => used.has(label))
   })
 }
+
+test "a starred word that's longer than any piece is refused, though the others fill them"
+    with scenarios {
+  with_tool(() => {
+    write_file("eggs", "###.###\n###.###\n")
+    expect run_refused("- --drawing eggs --seed 5", "*cricket, snail, spider, beetle\n") == refusal(
+      1,
+      "can't fill 12 squares: the starred words don't fit in its separate pieces. Star fewer, or draw larger pieces",
+    )
+  })
+}
