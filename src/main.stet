@@ -2,13 +2,14 @@
 import cli
 import io
 import system
-import ./fitting { FitCount, fewest_squares, most_squares }
 import ./key
-import ./maker { Refusal, is_as_asked }
-import ./puzzles { Level, Puzzle }
+import ./maker { is_as_asked }
+import ./puzzles { Level }
+import ./refusals { explain }
 import ./saving { save }
-import ./shapes { Picture, Scale, Shape }
+import ./shapes { Picture, Shape }
 import ./sheet
+import ./sizing { NoPuzzle, Sizing, fill_first, has_needed_words, shapes_for }
 import ./words {
   Word, are_among, are_plain, has_accent_to_hide, left_out, letter_count, parse_list, shown_plain,
   with_ordinary_georgian,
@@ -24,13 +25,6 @@ claim before save(_, puzzle_svg, key_svg) {
       answers == key_svg and identical(solved, puzzle) and keyed == shape
     }
   }
-}
-
-table Sizing | scale: Scale? {
-  small      | Scale.small
-  medium     | Scale.medium
-  large      | Scale.large
-  fit        | none
 }
 
 // Fills a shape with bending words, for a reader to outline. Put a * before a word that has to be
@@ -62,7 +56,7 @@ Options is cli.Cli {
 }
 
 // Each holds the message for the user.
-type Failure = no_puzzle(Text) | bad_input(Text) | not_saved(Text)
+type Failure = bad_input(Text) | not_saved(Text)
 
 fn read_text(path: Path?, what: Str) -> Text {
   bytes = io.reader_or_stdin(path).read_all() catch e { fail Failure.bad_input("{e}") }
@@ -112,81 +106,13 @@ fn read_drawing(path: Path) -> Shape {
 }
 
 // Returns the shapes to try, best first.
-fn shapes_for(options: Options, letters: Int) -> List<Shape> {
+fn shapes_asked_for(options: Options, letters: Int) -> List<Shape> {
   claim if succeeds and options.size is some(:fit) {
     every shape in result { shape.is_fitted }
   }
 
   if options.drawing is some(file) { return [read_drawing(file.path())] }
-  picture = options.shape else Picture.leaf
-  if options.size is some(size) {
-    if size.scale is some(scale) { return [picture.shape(scale)] }
-    count = FitCount.of(letters) else fail Failure.no_puzzle(
-      "a fitted shape takes {fewest_squares} to {most_squares} letters, and the words have {letters}"
-    )
-    return [picture.fitted(count)]
-  }
-
-  var choices = Scale.all.reversed().map(scale => picture.shape(scale))
-  if FitCount.of(letters) is some(count) { choices.push(picture.fitted(count)) }
-  choices
-}
-
-spec fn has_needed_words(puzzle: Puzzle, shape: Shape, list: [Word]) -> Bool {
-  every word in list {
-    if word.is_starred or shape.is_fitted { puzzle.words.has(word) }
-  }
-}
-
-fn fill_first(choices: [Shape], list: [Word], level: Level, seed: Int) -> (Puzzle, Shape) {
-  claim if succeeds and result is (puzzle, shape) {
-    choices.has(shape)
-      and is_as_asked(puzzle, shape.squares, level)
-      and are_among(puzzle.words, list)
-      and has_needed_words(puzzle, shape, list)
-  }
-
-  starred = list.filter(word => word.is_starred)
-  var message = ""
-  for shape in choices {
-    needed = if shape.is_fitted { list } else { starred[..] }
-    puzzle = maker.make(list, shape.squares, level, seed, needed) catch refusal {
-      // That a smaller shape can't hold the starred words says less than why a larger one failed.
-      if refusal is :too_many_needed(_) and not message.is_empty() { continue }
-      message = explain(refusal, letter_count(list), shape.squares.size)
-      if refusal is :needed_compound(_, _) | :needed_nested(_, _) { break }  // No shape can help.
-      continue
-    }
-
-    return (puzzle, shape)
-  }
-
-  fail Failure.no_puzzle(message)
-}
-
-fn explain(refusal: Refusal, letters: Int, square_count: Int) -> Text {
-  reason: Text = match refusal {
-    :too_many_needed(starred) =>
-      "the starred words have {starred} letters. Star fewer, or use a larger shape"
-    :needed_compound(whole, parts) => "{whole} can also be read as {parts.join(" and ")}, so they can't share a sheet at any level. "
-      + "Take one off the list"
-    :needed_nested(outer, inner) =>
-      "{inner} can be read in {outer}, so they can't share an easy sheet. "
-        + "The medium level allows them"
-    :pieces_too_small =>
-      "the starred words don't fit in its separate pieces. Star fewer, or draw larger pieces"
-    :too_few_letters =>
-      "the words have only {letters.with_noun("letter", "letters")}. Add some more"
-    :no_exact_fit => "no choice of the words has just that many letters. Add some of other lengths"
-    :no_fit_around_needed(left) =>
-      "the starred words leave {left}, and no choice of the others has just that many letters. "
-        + "Add some of other lengths"
-    :words_clash(outer, inner) =>
-      "{inner} can be read in {outer}, so they can't share this sheet. Add more words"
-    :no_layout => "no fair layout was found. Try other words, another shape or another seed"
-  }
-
-  "can't fill {square_count.with_noun("square", "squares")}: {reason}"
+  shapes_for(options.shape else Picture.leaf, options.size, letters)
 }
 
 fn run(options: Options) {
@@ -194,7 +120,7 @@ fn run(options: Options) {
   claim before sheet.draw(drawn, outline, _, _) {
     is_as_asked(drawn, outline.squares, options.level)
       and (any read_words(_, _) returned given { are_among(drawn.words, given) })
-      and any shapes_for(_, _) returned choices { choices.has(outline) }
+      and any shapes_asked_for(_, _) returned choices { choices.has(outline) }
   }
 
   // It has every starred word, and every word at all if the shape is fitted.
@@ -223,7 +149,8 @@ fn run(options: Options) {
 
   list = read_words(options.words.path(), options.no_accents)
   seed = options.seed else Random.below(1_000_000)
-  (puzzle, shape) = fill_first(shapes_for(options, letter_count(list)), list, options.level, seed)
+  choices = shapes_asked_for(options, letter_count(list))
+  (puzzle, shape) = fill_first(choices, list, options.level, seed)
   footer = "{puzzle.words.size.with_noun("word", "words")} in {shape.squares.size.with_noun("square", "squares")}, {options.level.name}, seed {seed}"
   title = with_ordinary_georgian(options.title)
   puzzle_svg = sheet.draw(puzzle, shape, title, footer)
@@ -247,9 +174,9 @@ fn main() -> u8 {
   options = cli.read<Options>("caterpillars") catch e { return cli.report(e) }
   run(options) catch failure {
     return match failure {
-      :no_puzzle(message) => report_error(1, message)
-      :bad_input(message) => report_error(2, message)
-      :not_saved(message) => report_error(3, message)
+      NoPuzzle(reason) => report_error(1, explain(reason))
+      Failure(:bad_input(message)) => report_error(2, message)
+      Failure(:not_saved(message)) => report_error(3, message)
     }
   }
 

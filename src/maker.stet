@@ -18,7 +18,7 @@ pub type Refusal =
   | needed_compound(whole: Text, parts: List<Text>)
   | needed_nested(outer: Text, inner: Text)
   | pieces_too_small
-  | too_few_letters
+  | too_few_letters(letters: Int)
   | no_exact_fit
   | no_fit_around_needed(squares_left: Int)
   | words_clash(outer: Text, inner: Text)
@@ -54,7 +54,7 @@ pub fn make(
   check_can_share(needed, level)
   piece_sizes: List<Size> = pieces_of(squares, Set.of(squares)).map(piece => piece.size)
   if cannot_hold(piece_sizes, needed) { fail Refusal.pieces_too_small }
-  if letter_count(words) < squares.size { fail Refusal.too_few_letters }
+  if letter_count(words) < squares.size { fail Refusal.too_few_letters(letter_count(words)) }
   var spare = left_out(words, needed)
   if not can_fill(spare, room) {
     fail if needed.is_empty() { Refusal.no_exact_fit } else { Refusal.no_fit_around_needed(room) }

@@ -123,7 +123,7 @@ test "a seed always makes the same puzzle, and another seed makes another" {
 
 test "each refusal has its reason" {
   box = grid_of("#### ####").keys()
-  expect make(parse_list("ant, moth"), box, :easy, 1) fails :too_few_letters
+  expect make(parse_list("ant, moth"), box, :easy, 1) fails :too_few_letters(7)
   expect make(parse_list("ant, bee, fly"), box, :easy, 1) fails :no_exact_fit
   expect make(parse_list("ant, plant"), box, :easy, 1) fails :words_clash("PLANT", "ANT")
   expect make(parse_list("low, wolf, flow"), box, :hard, 1) fails :words_clash("WOLF", "FLOW")
