@@ -1,7 +1,7 @@
 // Makes a puzzle: picks words, winds them, and reroutes them until the grid is fair.
 import random { Rng }
 import ./effort { Effort, OutOfEffort }
-import ./picking { can_fill, first_clash, first_compound, pick_for_pieces }
+import ./picking { can_fill, first_clash, first_read_as_others, pick_for_pieces }
 import ./puzzles { Level, Puzzle, Verdict, examine }
 import ./sharing { cannot_hold, rooms_left }
 import ./squares { Square, pieces_of }
@@ -15,7 +15,7 @@ const decoy_tries_per_word = 100
 
 pub type Refusal =
   | too_many_needed(letters: Int)
-  | needed_compound(whole: Text, parts: List<Text>)
+  | needed_read_as_others(whole: Text, parts: List<Text>)
   | needed_nested(outer: Text, inner: Text)
   | pieces_too_small
   | too_few_letters(letters: Int)
@@ -92,8 +92,8 @@ pub fn make(
 
 // Words that no level allows come first, so that another level is only suggested if it can help.
 fn check_can_share(needed: [Word], level: Level) {
-  if first_compound(needed) is some((whole, parts)) {
-    fail Refusal.needed_compound(whole.label, parts.map(part => part.label))
+  if first_read_as_others(needed) is some((whole, parts)) {
+    fail Refusal.needed_read_as_others(whole.label, parts.map(part => part.label))
   }
 
   if level is :easy and first_clash(needed, false) is some((outer, inner)) {

@@ -93,8 +93,8 @@ pub fn plain(letter: Char) -> Char {
   family.char_list()[0]
 }
 
-// Some letters in the list's order, each followed by accented forms that have the same place. Œ has
-// no place of its own.
+// Some letters in alphabetical order, each followed by accented forms that have the same place. Œ
+// has no place of its own.
 pub const alphabet: List<Text> = [
   "AÀÅ", "EÉỆ", "F", "LĽ", "Ł", "M", "NŃ", "Ñ", "OÔƠ", "P", "Z", "ÆǼ", "ØǾ", "ΑΆἈ", "Β", "ΩΏ", "Ђ",
   "Ј", "А", "ГЃ", "Ґ", "Д", "ЕЀЁ", "Є", "Ж", "ИЍӢ", "І", "Ї", "Й", "КЌ", "УЎ", "Ф", "ა", "かが",

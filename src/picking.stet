@@ -92,9 +92,11 @@ pub fn first_clash(words: [Word], allows_nesting: Bool) -> (Word, Word)? {
   none
 }
 
-// Returns a word, and others that spell it end to end, each either way round, as NO and NO spell
-// NOON. They cover its squares wherever it goes, so no level allows them all on one sheet.
-pub fn first_compound(words: [Word]) -> (Word, List<Word>)? {
+// Returns a word, and one or more others that its squares can be read as, end to end and each
+// either way round. NOON reads as NO and NO, WOLF as FLOW, WELL as WE'LL, and with its accent
+// hidden, CÔTE as CÔTÉ. They cover its squares wherever it goes, so no level allows them all on one
+// sheet.
+pub fn first_read_as_others(words: [Word]) -> (Word, List<Word>)? {
   for whole in words {
     if parts_of(whole, words) is some(parts) { return (whole, parts) }
   }

@@ -40,14 +40,14 @@ test "words that don't clash are picked whenever any subset fits" (
   expect (pick(list, total, false) is not none) == fits
 }
 
-fn compound(list: Str) -> Text? {
-  (whole, parts) = try first_compound(parse_list(list))
+fn other_reading(list: Str) -> Text? {
+  (whole, parts) = try first_read_as_others(parse_list(list))
   "{whole.label}: {parts.map(part => part.label).join(" ")}"
 }
 
 test "a word that others spell end to end is found, even with a repeat or a reversal" {
-  expect compound("ant, wolf, flow") == "WOLF: FLOW"
-  expect compound("no, noon") == "NOON: NO NO"
-  expect compound("flower, sunflower, sunflow, sun") == "SUNFLOWER: SUN FLOWER"
-  expect compound(each("", "level", "sun, venus", "sun, sunflower, flow")) is none
+  expect other_reading("ant, wolf, flow") == "WOLF: FLOW"
+  expect other_reading("no, noon") == "NOON: NO NO"
+  expect other_reading("flower, sunflower, sunflow, sun") == "SUNFLOWER: SUN FLOWER"
+  expect other_reading(each("", "level", "sun, venus", "sun, sunflower, flow")) is none
 }

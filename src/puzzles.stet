@@ -18,8 +18,8 @@ pub type Puzzle {
   // Every square belongs to exactly one word.
   claim is_covering(@grid, @words, @answer)
 
-  // Each word is in the answer once.
-  claim @words == @answer.map(trail => trail.word) and are_different(@words)
+  // Each word is in the answer once, and no two of them would fill the same squares.
+  claim @words == @answer.map(trail => trail.word) and have_different_letters(@words)
 
   // There's no other covering.
   claim every other: List<Trail> {
@@ -51,7 +51,8 @@ spec fn is_in_place(answer: [Trail], trail: Trail) -> Bool {
   }
 }
 
-spec fn are_different(words: [Word]) -> Bool {
+// This asks more than that the words differ, since WELL and WE'LL have the same letters.
+spec fn have_different_letters(words: [Word]) -> Bool {
   every i in 0..words.size {
     every j in 0..i { words[j].letters != words[i].letters }
   }
@@ -61,7 +62,7 @@ spec fn are_different(words: [Word]) -> Bool {
 pub type Verdict = sound(Puzzle) | flawed(List<Trail>)
 
 // Writes the answer into the squares, and judges the grid that it makes. Panics unless the answer
-// fills the squares with different words.
+// fills the squares, with words whose letters differ.
 pub fn examine(squares: [Square], answer: [Trail], level: Level, edit effort: Effort) -> Verdict {
   claim if succeeds and result is :sound(puzzle) {
     puzzle.answer == answer
@@ -72,8 +73,8 @@ pub fn examine(squares: [Square], answer: [Trail], level: Level, edit effort: Ef
   grid = lettered(squares, answer)
   words = answer.map(trail => trail.word)
   readable = trace_all(grid, words, edit effort)
-  if not is_layout(grid, readable, answer) or has_repeat(words) {
-    panic("the winder fills the shape with different words")
+  if not is_layout(grid, readable, answer) or two_have_same_letters(words) {
+    panic("the winder fills the shape, with words whose letters differ")
   }
 
   in_place = either_way(answer)
@@ -142,8 +143,8 @@ pub fn owners_of(trails: [Trail]) -> Map<Square, Int> {
   owners
 }
 
-fn has_repeat(words: [Word]) -> Bool {
-  claim result == not are_different(words)
+fn two_have_same_letters(words: [Word]) -> Bool {
+  claim result == not have_different_letters(words)
 
   for at, word in words {
     if words[..at].any(earlier => earlier.letters == word.letters) { return true }

@@ -23,7 +23,7 @@ test "a palindrome may be read from either end, but another route is another ans
   expect verdict_on([trail("papa", "00 01 11 10")], level) is :flawed(_)
 }
 
-test "the check of a layout finds a gap, an overlap, a jump and a repeat" {
+test "the check of a layout finds a gap, an overlap, a jump and two words with the same letters" {
   grid = grid_of("AT TA")
   (top, left, bottom) = (trail("at", "00 01"), trail("at", "00 10"), trail("ta", "10 11"))
   readable = [top, left, bottom]
@@ -31,7 +31,7 @@ test "the check of a layout finds a gap, an overlap, a jump and a repeat" {
   expect not is_layout(grid, readable, [top])
   expect not is_layout(grid, readable, [top, left, bottom])
   expect not is_layout(grid, readable, [trail("aa", "00 11"), trail("tt", "01 10")])
-  expect has_repeat([word("lady bug"), word("ant"), word("ladybug")])
+  expect two_have_same_letters([word("lady bug"), word("ant"), word("ladybug")])
 }
 
 // With so few letters, false trails and second coverings are common.

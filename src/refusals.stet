@@ -15,7 +15,7 @@ fn reason_for(refusal: Refusal) -> Text {
   match refusal {
     :too_many_needed(starred) =>
       "the starred words have {starred} letters. Star fewer, or use a larger shape"
-    :needed_compound(whole, parts) => "{whole} can also be read as {parts.join(" and ")}, so they can't share a sheet at any level. "
+    :needed_read_as_others(whole, parts) => "{whole} can also be read as {parts.join(" and ")}, so they can't share a sheet at any level. "
       + "Take one off the list"
     :needed_nested(outer, inner) =>
       "{inner} can be read in {outer}, so they can't share an easy sheet. "

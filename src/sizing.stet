@@ -54,7 +54,9 @@ pub fn fill_first(choices: [Shape], list: [Word], level: Level, seed: Int) -> (P
       // That a smaller shape can't hold the starred words says less than why a larger one failed.
       if refusal is :too_many_needed(_) and reason is not none { continue }
       reason = NoPuzzle.cannot_fill(shape.squares.size, refusal)
-      if refusal is :needed_compound(_, _) | :needed_nested(_, _) { break }  // No shape can help.
+
+      // No shape can help.
+      if refusal is :needed_read_as_others(_, _) | :needed_nested(_, _) { break }
       continue
     }
 

@@ -173,7 +173,7 @@ fn Word.identity(self) -> List<Char> {
   @label.char_list().filter(c => c is not ' ' | '-').map(c => if c == '’' { '\'' } else { c })
 }
 
-// Returns the words of the list that weren't used, in the list's order.
+// Returns the words of the list that weren't used, in the order they were typed.
 pub fn left_out(list: [Word], used: [Word]) -> List<Word> {
   claim result == list.filter(word => not used.has(word))
 
