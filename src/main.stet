@@ -2,6 +2,7 @@
 import cli
 import io
 import system
+import ./casing { as_shown }
 import ./key
 import ./maker { is_as_asked }
 import ./puzzles { Level }
@@ -12,7 +13,6 @@ import ./sheet
 import ./sizing { NoPuzzle, Sizing, fill_first, has_needed_words, shapes_for }
 import ./words {
   Word, are_among, are_plain, has_accent_to_hide, left_out, letter_count, parse_list, shown_plain,
-  with_ordinary_georgian,
 }
 
 // Only `save` changes a file.
@@ -61,7 +61,7 @@ type Failure = bad_input(Text) | not_saved(Text)
 fn read_text(path: Path?, what: Str) -> Text {
   bytes = io.reader_or_stdin(path).read_all() catch e { fail Failure.bad_input("{e}") }
   text = bytes.utf8() else fail Failure.bad_input("the {what} isn't UTF-8 text")
-  text.trim_prefix("\u{feff}")
+  as_shown(text.trim_prefix("\u{feff}"))
 }
 
 // The accents go before any search, since a puzzle has to be fair by the letters that it shows.
@@ -85,9 +85,8 @@ fn read_words(path: Path?, no_accents: Bool) -> List<Word> {
 
   text = read_text(path, "word list")
   list = parse_list(text) catch e {
-    entry = with_ordinary_georgian(e.entry)
     fail Failure.bad_input(
-      "line {e.line_number} of the word list: \"{entry}\" isn't made of letters"
+      "line {e.line_number} of the word list: \"{e.entry}\" isn't made of letters"
     )
   }
 
@@ -152,7 +151,7 @@ fn run(options: Options) {
   choices = shapes_asked_for(options, letter_count(list))
   (puzzle, shape) = fill_first(choices, list, options.level, seed)
   footer = "{puzzle.words.size.with_noun("word", "words")} in {shape.squares.size.with_noun("square", "squares")}, {options.level.name}, seed {seed}"
-  title = with_ordinary_georgian(options.title)
+  title = as_shown(options.title)
   puzzle_svg = sheet.draw(puzzle, shape, title, footer)
   key_svg = key.draw(puzzle, shape, title, footer)
   save(options.out.path(), puzzle_svg, key_svg) catch e { fail Failure.not_saved("{e}") }

@@ -1,5 +1,6 @@
 // Reads the teacher's list of words.
 import unicode
+import ./casing { in_capitals }
 
 const separators = ascii_set(",\t")
 
@@ -60,20 +61,10 @@ pub data NotAWord { line_number: Int, entry: Text }
 // and perhaps with a star before it.
 pub fn Word.parse(entry: Str) -> Word? {
   spelling = entry.strip_prefix("*") else entry
-  label = with_ordinary_georgian(unicode.nfc(unicode.upper(unicode.words(spelling).join(" "))))
+  label = in_capitals(unicode.words(spelling).join(" "))
   letters = letters_of(label)
   if letters.is_empty() or not letters.all(is_visible_letter) { return none }
   Word { label, letters, is_starred: entry.starts_with("*") }
-}
-
-// Unicode has capitals for Georgian, but it's normally written without them, and fonts lack them.
-pub fn with_ordinary_georgian(text: Str) -> Text {
-  var ordinary = ""
-  for c in text.chars {
-    ordinary.push_char(if c is '\u{1c90}'..='\u{1cbf}' { unicode.lower_char(c) } else { c })
-  }
-
-  ordinary
 }
 
 pub fn letters_of(label: Str) -> List<Char> {
