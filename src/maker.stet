@@ -10,6 +10,7 @@ import ./winding { wind }
 import ./words { Word, are_among, left_out, letter_count }
 
 const attempts = 60
+const bending_attempts = 30  // The rest allow straight words, as a last resort for a narrow shape.
 const windings_without_spares = 20
 const decoy_tries_per_word = 100
 
@@ -46,48 +47,36 @@ pub fn make(
   // It has every word that's needed.
   claim if succeeds { are_among(needed, result.words) }
 
-  // A word is left straight only after 30 tries have found no layout in which they all bend.
+  // A word is left straight only after 30 tries have found no layout in which they all bend. This
+  // is README.md's number, so that lowering `bending_attempts` breaks the proof.
   claim if succeeds { all_bend(result.answer) or pick_for_pieces.calls.size > 30 }
 
+  supply = checked_supply(words, needed, squares, level)
+  match search(supply, squares, level, seed) {
+    :found(puzzle) => puzzle
+    :no_layout => fail Refusal.no_layout
+    :no_pick => fail blame_clash(words, level)
+  }
+}
+
+// The words that the attempts pick from, and the sizes of the pieces that they have to fill.
+data Supply { needed: [Word], spare: List<Word>, piece_sizes: List<Size> }
+
+// Refuses what no attempt could do. Trouble with the needed words comes first, since the advice for
+// the rest is to add more words.
+fn checked_supply(words: [Word], needed: [Word], squares: [Square], level: Level) -> Supply {
   room = Size.of(squares.size - letter_count(needed))
     else fail Refusal.too_many_needed(letter_count(needed))
   check_can_share(needed, level)
   piece_sizes: List<Size> = pieces_of(squares, Set.of(squares)).map(piece => piece.size)
   if cannot_hold(piece_sizes, needed) { fail Refusal.pieces_too_small }
   if letter_count(words) < squares.size { fail Refusal.too_few_letters(letter_count(words)) }
-  var spare = left_out(words, needed)
+  spare = left_out(words, needed)
   if not can_fill(spare, room) {
     fail if needed.is_empty() { Refusal.no_exact_fit } else { Refusal.no_fit_around_needed(room) }
   }
 
-  var rng = random.new(seed), has_picked = false
-  for number in 0..attempts {
-    // Nested words make good decoys, but some lists work only without them, such as SUN, FLOWER and
-    // SUNFLOWER. So every other attempt leaves them out.
-    allows_nesting = level is not :easy and number % 2 == 0
-    rng.shuffle(edit spare)
-    rooms = rooms_left(piece_sizes, needed, spare, edit rng)
-    picked = pick_for_pieces(needed, spare, rooms, allows_nesting) else continue
-    has_picked = true
-    var attempt = Attempt {
-      squares,
-      level,
-      must_bend: number < attempts / 2,  // Straight words are a last resort, for a narrow shape.
-      rng: random.stream(seed, number),
-      effort: effort_for(squares.size),
-    }
-
-    // With no spare words there's no easier pick to go on to, and long words take many windings.
-    windings = if spare.is_empty() { windings_without_spares } else { 1 }
-    found = attempt.run(picked, windings) catch OutOfEffort {} { none }
-    if found is some(puzzle) {
-      return if level is :hard { attempt.with_decoys(puzzle) } else { puzzle }
-    }
-  }
-
-  if has_picked { fail Refusal.no_layout }
-  (outer, inner) = first_clash(words, level is not :easy) else panic("only a clash stops a pick")
-  fail Refusal.words_clash(outer.label, inner.label)
+  Supply { needed, spare, piece_sizes }
 }
 
 // Words that no level allows come first, so that another level is only suggested if it can help.
@@ -96,9 +85,48 @@ fn check_can_share(needed: [Word], level: Level) {
     fail Refusal.needed_read_as_others(whole.label, parts.map(part => part.label))
   }
 
-  if level is :easy and first_clash(needed, false) is some((outer, inner)) {
+  if level is :easy and first_clash(needed, allows_nesting: false) is some((outer, inner)) {
     fail Refusal.needed_nested(outer.label, inner.label)
   }
+}
+
+// `no_pick` means that no attempt got as far as choosing its words.
+type Outcome = found(Puzzle) | no_layout | no_pick
+
+fn search(take supply: Supply, squares: [Square], level: Level, seed: Int) -> Outcome {
+  var rng = random.new(seed), has_picked = false
+  for number in 0..attempts {
+    // Nested words make good decoys, but some lists work only without them, such as SUN, FLOWER and
+    // SUNFLOWER. So every other attempt leaves them out.
+    allows_nesting = level is not :easy and number % 2 == 0
+    rng.shuffle(edit supply.spare)
+    rooms = rooms_left(supply.piece_sizes, supply.needed, supply.spare, edit rng)
+    picked = pick_for_pieces(supply.needed, supply.spare, rooms, allows_nesting) else continue
+    has_picked = true
+    var attempt = Attempt {
+      squares,
+      level,
+      must_bend: number < bending_attempts,
+      rng: random.stream(seed, number),
+      effort: effort_for(squares.size),
+    }
+
+    // With no spare words there's no easier pick to go on to, and long words take many windings.
+    windings = if supply.spare.is_empty() { windings_without_spares } else { 1 }
+    found = attempt.run(picked, windings) catch OutOfEffort {} { none }
+    if found is some(puzzle) {
+      return :found(if level is :hard { attempt.with_decoys(puzzle) } else { puzzle })
+    }
+  }
+
+  if has_picked { :no_layout } else { :no_pick }
+}
+
+// Some of the words have the right lengths, so if none could be picked, two of them have to clash.
+fn blame_clash(words: [Word], level: Level) -> Refusal {
+  (outer, inner) =
+    first_clash(words, allows_nesting: level is not :easy) else panic("only a clash stops a pick")
+  :words_clash(outer.label, inner.label)
 }
 
 // Both the number of reroutes and the cost of judging each one grow with the shape.
@@ -107,7 +135,14 @@ fn effort_for(square_count: Int) -> Effort {
 }
 
 // One try with one choice of words.
-type Attempt { squares: [Square], level: Level, must_bend: Bool, rng: Rng, effort: Effort }
+type Attempt {
+  squares: [Square],
+  level: Level,
+  must_bend: Bool,
+  rng: Rng,
+  effort: Effort,
+  flaw_goal: Int? = none,  // Getting down to this many flaws earns fresh effort.
+}
 
 fn Attempt.run(edit self, words: [Word], windings: Int) -> Puzzle? {
   claim if succeeds and result is some(puzzle) { is_as_asked(puzzle, @squares, @level) }
@@ -116,7 +151,7 @@ fn Attempt.run(edit self, words: [Word], windings: Int) -> Puzzle? {
   claim if succeeds and @must_bend and result is some(puzzle) { all_bend(puzzle.answer) }
 
   var answer = try @first_layout(words, windings)
-  var proposal = copy answer, flaws = List<Trail>(), goal: Int? = none
+  var proposal = copy answer, flaws = List<Trail>()
   loop {
     invariant has_only(answer, words) and has_only(proposal, words)
     invariant has_all(answer, words) and has_all(proposal, words)
@@ -130,12 +165,19 @@ fn Attempt.run(edit self, words: [Word], windings: Int) -> Puzzle? {
       }
     }
 
-    // A poster starts with hundreds of flaws, so a try gets fresh effort each time it halves them.
-    is_halved = goal is some(most) and flaws.size <= most
-    if is_halved { @effort = effort_for(@squares.size) }
-    if is_halved or goal is none { goal = flaws.size / 2 }
+    @renew_effort_if_halved(flaws.size)
     proposal = @rerouted(answer, flaws[@rng.below(flaws.size)])
   }
+}
+
+// A poster starts with hundreds of flaws, so a try gets fresh effort each time it halves them.
+fn Attempt.renew_effort_if_halved(edit self, flaw_count: Int) {
+  if @flaw_goal is some(goal) {
+    if flaw_count > goal { return }
+    @effort = effort_for(@squares.size)
+  }
+
+  @flaw_goal = flaw_count / 2
 }
 
 fn Attempt.first_layout(edit self, words: [Word], windings: Int) -> List<Trail>? {
