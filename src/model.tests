@@ -93,12 +93,13 @@ pub fn plain(letter: Char) -> Char {
   family.char_list()[0]
 }
 
-// Some letters in alphabetical order, each followed by accented forms that have the same place. Œ
-// has no place of its own.
+// A to Z and some other letters in alphabetical order, each followed by accented forms that have
+// the same place. Œ has no place of its own.
 pub const alphabet: List<Text> = [
-  "AÀÅ", "EÉỆ", "F", "LĽ", "Ł", "M", "NŃ", "Ñ", "OÔƠ", "P", "Z", "ÆǼ", "ØǾ", "ΑΆἈ", "Β", "ΩΏ", "Ђ",
-  "Ј", "А", "ГЃ", "Ґ", "Д", "ЕЀЁ", "Є", "Ж", "ИЍӢ", "І", "Ї", "Й", "КЌ", "УЎ", "Ф", "ა", "かが",
-  "中", "가", "각",
+  "AÀÅ", "B", "C", "D", "EÉỆ", "F", "G", "H", "I", "J", "K", "LĽ", "Ł", "M", "NŃ", "Ñ", "OÔƠ", "P",
+  "Q", "R", "S", "T", "U", "V", "W", "X", "Y", "Z", "ÆǼ", "ØǾ", "ΑΆἈ", "Β", "ΩΏ", "Ђ", "Ј", "А",
+  "ГЃ", "Ґ", "Д", "ЕЀЁ", "Є", "Ж", "ИЍӢ", "І", "Ї", "Й", "КЌ", "УЎ", "Ф", "ა", "かが", "中", "가",
+  "각",
 ]
 
 fn places_of(letters: [Char]) -> List<Int> {
@@ -122,4 +123,9 @@ pub fn comes_before(first: Str, second: Str) -> Bool {
   }
 
   false
+}
+
+pub fn in_alphabetical_order(take words: List<Text>) -> List<Text> {
+  words.sort_with((first, second) => comes_before(first, second))
+  words
 }

@@ -2,18 +2,6 @@ import random
 import ./model
 import ./printed { Printed, read_sheet }
 
-test "every word of a long list has its own place on the page" {
-  (count, length) = (each(1, 5, 6, 31, 500), each(1, 8, 40))
-  entries = List.filled_by(count, at => Entry {
-    label: "{"W".repeat(length)}{at.zero_pad(3)}",
-    color: "white",
-  })
-
-  sheet = Page { corner: "", title: "", instructions: [], picture: [], entries, footer: "" }
-  expect read_sheet(sheet.svg(Shape.parse("#"))).list.map(entry => entry.label)
-    == entries.map(entry => entry.label)
-}
-
 fn print_page(title: Str, labels: [Text]) -> Printed {
   entries = labels.map(label => Entry { label, color: "white" })
   sheet = Page { corner: "", title, instructions: [], picture: [], entries, footer: "" }
@@ -22,10 +10,15 @@ fn print_page(title: Str, labels: [Text]) -> Printed {
 
 fn listed(labels: [Text]) -> List<Text> { print_page("", labels).list.map(entry => entry.label) }
 
+test "every word of a long list has its own place on the page" {
+  (count, length) = (each(1, 5, 6, 31, 500), each(1, 8, 40))
+  labels = List.filled_by(count, at => "{"W".repeat(length)}{at.zero_pad(3)}")
+  expect listed(labels) == labels
+}
+
 // Each list is made of a few letters that are neighbors, so that it's full of ties and prefixes.
 test "the list is in alphabetical order, whatever order its words come in" {
-  neighbors = model.alphabet.chunks(3).map(forms => forms.join(""))
-    + model.alphabet[1..].chunks(3).map(forms => forms.join(""))
+  neighbors = List.filled_by(model.alphabet.size - 2, at => model.alphabet[at..at + 3].join(""))
     + ["OÔƠŒEÉ", "OŒEFP", model.alphabet.join("")]
   letters = each(neighbors).char_list()
   var rng = random.new(each(0..3)), labels = Map<List<Char>, Text>()

@@ -1,4 +1,5 @@
 import ./helpers { sample }
+import ./model
 
 test "a few heads are marked, and fewer on a harder sheet" {
   (level, share) = each((Level.easy, 3), (Level.medium, 5), (Level.hard, 10))
@@ -6,12 +7,12 @@ test "a few heads are marked, and fewer on a harder sheet" {
   expect draw(puzzle, shape, "", "").count(`class="head"`) == puzzle.words.size.ceil_div(share)
 }
 
-test "the sheet has every square, and lists the words in order" {
+test "the sheet has every square, and lists the words in alphabetical order" {
   (puzzle, shape) = sample(:easy)
   svg = draw(puzzle, shape, "", "")
   expect svg.count(`class="square"`) == 84
-  places =
-    puzzle.words.map(word => word.label).sorted().filter_map(label => svg.find_bytes(">{label}<"))
+  labels = model.in_alphabetical_order(puzzle.words.map(word => word.label))
+  places = labels.filter_map(label => svg.find_bytes(">{label}<"))
   expect places.size == puzzle.words.size and places.is_sorted()
 }
 

@@ -31,21 +31,22 @@ test "with no size, the reason that's given is for the last size that held the s
   })
 }
 
-fn capitals_of(list: Str) -> List<Text> {
-  list.split(',').map(entry => entry.trim().upper_ascii()).sorted()
+// Returns an English list as a sheet that has all of its words shows it.
+fn as_listed(list: Str) -> List<Text> {
+  model.in_alphabetical_order(list.split(',').map(entry => entry.trim().upper_ascii()))
 }
 
 test "with no size, it fits the shape to a list that fills none of the three" with scenarios {
   with_tool(() => {
     week = make_sheets("- --seed 2", "{days}\n")
     expect week.stdout == report("7 words in 50 squares, easy, seed 2")
-    expect week.words() == capitals_of(days)
+    expect week.words() == as_listed(days)
     expect make_sheets("-", planets).stdout.contains("8 words in 47 squares")
     expect make_sheets("-", months).stdout.contains("in 48 squares")
 
     // These stars are too many for the small size, and the list is too short for the medium one.
     expect make_sheets("-", "*{months.replace(", ", ",*")}, spring").words()
-      == capitals_of("{months}, spring")
+      == as_listed("{months}, spring")
     expect run_refused("- --size small", days).exit_code == 1
   })
 }
@@ -56,19 +57,19 @@ test "a fitted shape has a square for each letter of the list" with scenarios {
       "--shape heart --level hard --seed 1",
       months.replace(", ", "\n"),
       "12 words in 74 squares, hard, seed 1",
-      capitals_of(months),
+      as_listed(months),
     ),
     (
       "--shape mushroom --level easy --seed 3",
       "sea horse, man-of-war, *Seahorse, octopus, dolphin\n",
       "4 words in 30 squares, easy, seed 3",
-      capitals_of("sea horse, man-of-war, octopus, dolphin"),
+      as_listed("sea horse, man-of-war, octopus, dolphin"),
     ),
     (
       "--shape apple --level medium --seed 6",
       "Sun, {planets}\n",
       "9 words in 50 squares, medium, seed 6",
-      capitals_of("Sun, {planets}"),
+      as_listed("Sun, {planets}"),
     ),
   )
   with_tool(() => {
@@ -84,7 +85,7 @@ test "the days, the planets and the months bend through every fitted picture, at
   with_tool(() => {
     sheets = make_sheets("- --size fit --shape {picture.name} --level {level.name} --seed 1", given)
     squares = sheets.puzzle.cells.map(cell => cell.square)
-    expect sheets.words() == capitals_of(given)
+    expect sheets.words() == as_listed(given)
     expect sheets.key.caterpillars.all(body => model.turns_a_corner(body.path()))
     expect squares == picture.fitted(squares.size).squares
     expect sheets.svgs[0].contains(picture.color)
