@@ -25,7 +25,13 @@ expect_old_sheets() {
   diff -rq old sheets || { echo "sync $1 failed, and the old sheets changed"; exit 1; }
 }
 
-for number in 3 5; do
+# A save syncs the folder's parent (1), the new key (2), the folder (3), the new puzzle (4) and the
+# folder again (5), and only then removes the old key. Syncs 3 and 5 make the new sheets' temporary
+# names last, so they're part of writing those sheets, and have to keep the old ones too. The loop
+# below can't tell them from the folder's later syncs, so they go by number.
+key_name_sync=3
+puzzle_name_sync=5
+for number in $key_name_sync $puzzle_name_sync; do
   save_with_failing_sync $number
   expect_old_sheets $number
 done
