@@ -15,6 +15,15 @@ test "the seed that's printed makes the same sheets again" with scenarios {
   })
 }
 
+test "the first example in README.md prints what it shows" with scenarios {
+  with_tool(() => {
+    expect make_sheets("garden --seed 1").stdout == report(
+      "22 words in 120 squares, easy, seed 1",
+      left_out: "APHID, BEETLE, CRICKET, DEW, LARVA, MEADOW, MONARCH, MOTH, NETTLE",
+    )
+  })
+}
+
 // Each digest below is of the files that an earlier version saved. A change to the page's look may
 // need new ones, but the grid, the heads and the answer have to stay as they are.
 fn digest_of(sheets: Sheets) -> Text { codec.hex(sha256.sha256(sheets.svgs.join("")))[..16] }
