@@ -2,18 +2,25 @@
 // without them, and fonts lack them. So they're taken out of whatever is typed, and never put back.
 import unicode
 
+// In UTF-8, each Georgian capital begins with these. Looking for them is quick, even in a long
+// list.
+const georgian_capital_start: [u8; 2] = [0xe1, 0xb2]
+
 // Returns typed text as the sheets and the messages may show it.
-pub fn as_shown(text: Str) -> Text {
-  if not text.chars.any(is_georgian_capital) { return text }
+pub fn as_shown(take text: Text) -> Text {
+  if not text.bytes.contains(georgian_capital_start) { return text }
   var shown = ""
-  for c in text.chars {
-    shown.push_char(if is_georgian_capital(c) { unicode.lower_char(c) } else { c })
-  }
+  shown.reserve(text.size)
+  for c in text.chars { shown.push_char(ordinary(c)) }
 
   shown
 }
 
 pub fn in_capitals(text: Str) -> Text { as_shown(unicode.nfc(unicode.upper(text))) }
 
-// The two old church alphabets (Ⴀ, ⴀ) don't count, since DejaVu Sans has them.
-fn is_georgian_capital(c: Char) -> Bool { c is '\u{1c90}'..='\u{1cbf}' }
+// Georgian's capitals are in the same order as its ordinary letters. The two old church alphabets
+// (Ⴀ, ⴀ) aren't among them, and are left alone.
+fn ordinary(c: Char) -> Char {
+  if c is not '\u{1c90}'..='\u{1cba}' | '\u{1cbd}'..='\u{1cbf}' { return c }
+  Char.of(u32(Int(c) - 0x1c90 + 0x10d0)) else panic("it's an ordinary letter")
+}
