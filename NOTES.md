@@ -17,7 +17,7 @@ These hold for every sheet, whether it's fitted, starred or neither. With `--no-
 - Any kind of line break parts two words, including a lone CR and a word processor's soft break. Spaces don't, however many there are.
 - An entry is refused if it has anything but letters, spaces, hyphens, apostrophes and one `*` before it, or has no letter. An invisible filler isn't a letter. Nor is a combining mark that doesn't join its letter, even on A to Z with `--no-accents`, as in Yoruba Ẹ́.
 - A repeated word keeps its first entry's spelling, and is starred if any of its entries is. Words that differ in their apostrophes or accents each have their own star.
-- Georgian's two old church alphabets (Ⴀ, ⴀ) don't become ordinary letters. A word in either prints as Ⴀ.
+- Georgian's two old church alphabets (Ⴀ, ⴀ) don't become ordinary letters. A word that's typed in either is printed in the first.
 - A word never shares a sheet with others that spell it end to end, each either way round, so NO and NOON don't. On an easy sheet, it doesn't share with one that it holds either way round.
 - With no `--size` or `--drawing`, if every size fails, it gives the reason for the last that had room for the starred words, or for large if none had. It tries fit last, and only if the list has 30 to 300 letters.
 - Of several reasons to refuse a shape, it gives the first of these. It doesn't advise adding words for any of them.
